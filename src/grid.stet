@@ -1,0 +1,35 @@
+// Cells and directions. x grows to the east, and y to the south.
+
+pub data Cell { x: Int, y: Int }
+
+pub table Direction | dx: Int | dy: Int {
+  north             | 0       | -1
+  east              | 1       | 0
+  south             | 0       | 1
+  west              | -1      | 0
+}
+
+pub fn Direction.opposite(self) -> Direction {
+  match self {
+    :north => :south
+    :east => :west
+    :south => :north
+    :west => :east
+  }
+}
+
+// The two directions at right angles to this one.
+pub fn Direction.sides(self) -> [Direction; 2] {
+  match self {
+    :north | :south => [:east, :west]
+    :east | :west => [:north, :south]
+  }
+}
+
+pub fn Cell.next(self, direction: Direction) -> Cell {
+  Cell { x: @x + direction.dx, y: @y + direction.dy }
+}
+
+pub fn Cell.squared_distance(self, other: Cell) -> Int {
+  (@x - other.x).pow(2) + (@y - other.y).pow(2)
+}
