@@ -1,8 +1,8 @@
 // A garden as it is at dusk, and the plan that it's read from.
+import ./gait { Gait }
 import ./grid { Cell, Direction }
 
 pub type Ground = lawn | hedge | pool | lamp
-pub type Gait = prowl | leap | glide
 
 pub table Figure | letter: Char | title: Str | gait: Gait {
   lion           | 'L'          | "Lion"     | :prowl

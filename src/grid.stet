@@ -33,3 +33,8 @@ pub fn Cell.next(self, direction: Direction) -> Cell {
 pub fn Cell.squared_distance(self, other: Cell) -> Int {
   (@x - other.x).pow(2) + (@y - other.y).pow(2)
 }
+
+// Whether the two are the same cell, or touch at a side or a corner.
+pub fn Cell.is_beside(self, other: Cell) -> Bool {
+  (@x - other.x).abs() <= 1 and (@y - other.y).abs() <= 1
+}

@@ -1,0 +1,99 @@
+import ./samples
+
+// The choices of the plan's first statue, as sorted (x, y) pairs.
+fn choices_in(rows: [Str], watched: [(Int, Int)] = []) -> List<(Int, Int)> {
+  plot = Garden.parse(rows.join("\n"))
+  statues = plot.statues.map(statue => statue.start)
+  chase = Chase {
+    garden: plot,
+    gait: plot.statues[0].figure.gait,
+    gardener: plot.entrance.cell,
+    statues,
+  }
+
+  cells = Set.of(watched.map(((x, y)) => Cell { x, y }))
+  chase.choices(statues[0], cells).map(cell => (cell.x, cell.y)).sorted()
+}
+
+test "a lion steps straight, either way if two routes tie" {
+  expect choices_in(["L...>", "l...."]) == [(1, 0)]
+  expect choices_in(["L..", "...", "l.>"]) == [(0, 1), (1, 0)]
+}
+
+test "a lion walks away from her if that's the way round a hedge" {
+  expect choices_in([".L#.>", ".##..", "l...."]) == [(0, 0)]
+}
+
+test "a lion goes round another statue" { expect choices_in(["LB..>", "lb..."]) == [(0, 1)] }
+
+test "a bishop steps diagonally, even between two hedges" {
+  expect choices_in(["B#..>", "#...b"]) == [(1, 1)]
+}
+
+test "a dancer leaps water and statues, but not hedges or lamps" {
+  expect choices_in(["D~.>", "d~.."]) == [(2, 1)]
+  expect choices_in(["DB.>", "db.."]) == [(2, 1)]
+  expect choices_in(["D..>", each("d#..", "d!..")]) == [(0, 0)]
+}
+
+test "a statue stays if it's beside her, or has no route" {
+  expect choices_in(["L.", "l>"]) == [(0, 0)]
+  expect choices_in(["L.l#>"]) == [(0, 0)]
+}
+
+test "a statue doesn't move from, over or into a watched cell" {
+  expect choices_in(["D..>", "d..."], watched: [each((0, 0), (1, 0), (1, 1), (2, 1))]) == [(0, 0)]
+}
+
+test "a statue takes a tied route that's unseen, but never a longer one" {
+  expect choices_in(["L..", "...", "l.>"], watched: [(1, 0)]) == [(0, 1)]
+  expect choices_in(["L...>", "l...."], watched: [(1, 0)]) == [(0, 0)]
+}
+
+// A plain version, which searches forward from the statue, and knows a gait by its stride's length.
+fn is_stride(chase: Chase, from: Cell, to: Cell) -> Bool {
+  length = match chase.gait {
+    :prowl => 1
+    :glide => 2
+    :leap => 5
+  }
+
+  from.squared_distance(to) == length
+    and chase.garden.ground(to) == :lawn
+    and to != chase.gardener
+    and not chase.statues.has(to)
+    and not chase.garden.cells().any(cell => {
+      chase.garden.ground(cell) is :hedge | :lamp
+        and cell.squared_distance(from) + cell.squared_distance(to) == 3
+        and length == 5
+    })
+}
+
+fn strides_needed(chase: Chase, from: Cell) -> Int? {
+  var within = Set.of([from]), strides = 0
+  while not within.any(cell => cell.squared_distance(chase.gardener) <= 2) {
+    more = chase.garden.cells()
+      .filter(to => not within.has(to) and within.any(cell => is_stride(chase, cell, to)))
+    if more.is_empty() { return none }
+    within.extend(more)
+    strides += 1
+  }
+
+  strides
+}
+
+test "an unseen statue's choices are all the strides that bring it one stride nearer" (seed: u32) {
+  plot = samples.random_garden(seed)
+  statues = plot.statues.map(statue => statue.start)
+  for statue in plot.statues {
+    chase = Chase { garden: plot, gait: statue.figure.gait, gardener: plot.entrance.cell, statues }
+    needed = strides_needed(chase, statue.start)
+    nearer = plot.cells().filter(
+      to => is_stride(chase, statue.start, to)
+        and needed is some(strides)
+        and strides_needed(chase, to) == strides - 1
+    )
+    expected: List<Cell> = if nearer.is_empty() { [statue.start] } else { nearer }
+    expect Set.of(chase.choices(statue.start, Set())) == Set.of(expected)
+  }
+}
