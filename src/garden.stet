@@ -55,6 +55,11 @@ pub fn Garden.ground(self, cell: Cell) -> Ground { @grounds.get(cell) else :hedg
 
 pub fn Garden.cells(self) -> List<Cell> { @grounds.keys() }
 
+// Whether these places, in the order of `statues`, put each one on its own pedestal.
+pub fn Garden.are_all_home(self, places: [Cell]) -> Bool {
+  places == @statues.map(statue => statue.pedestal)
+}
+
 fn ground_of(mark: Char) -> Ground? {
   match mark {
     '#' => :hedge

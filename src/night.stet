@@ -1,0 +1,103 @@
+// One night in a garden, a turn at a time.
+import random
+import ./chase { Chase }
+import ./garden { Figure, Garden, Gardener, Ground }
+import ./grid { Cell, Direction }
+import ./sight { Sight }
+
+pub type Action = walk(Direction) | face(Direction) | wait
+pub type Outcome = won | too_late
+
+// What came of an action.
+pub type Effect =
+  | walked
+  | turned
+  | waited
+  | lit_lamp
+  | doused_lamp
+  | blocked(Ground)
+  | bumped(Figure)
+  | nothing
+
+pub fn Effect.takes_a_turn(self) -> Bool {
+  match self {
+    :walked | :turned | :waited | :lit_lamp | :doused_lamp => true
+    :blocked(_) | :bumped(_) | :nothing => false
+  }
+}
+
+pub type Night {
+  pub readonly garden: Garden,
+  pub readonly gardener: Gardener,
+  pub readonly lit_lamps: Set<Cell>,
+  pub readonly turns_left: Size,
+  // Where the statues really are, in the garden's order. It's private, so no screen can show it.
+  places: List<Cell>,
+  // Chooses between routes that tie.
+  whim: random.Rng,
+}
+
+pub fn Night.new(garden: Garden, turns: Size, seed: u32) -> Night {
+  Night {
+    garden,
+    gardener: garden.entrance,
+    lit_lamps: garden.lit_at_dusk,
+    turns_left: turns,
+    places: garden.statues.map(statue => statue.start),
+    whim: random.new(seed),
+  }
+}
+
+pub fn Night.sight(self) -> Sight { Sight(@garden, @gardener, @lit_lamps) }
+
+pub fn Night.outcome(self) -> Outcome? {
+  if @garden.are_all_home(@places) { :won } else if @turns_left == 0 { :too_late } else { none }
+}
+
+// She acts first, and then each statue that she can't see takes a stride.
+pub fn Night.act(edit self, action: Action) -> Effect {
+  if @outcome() is not none { return :nothing }
+  effect: Effect = match action {
+    :walk(direction) => @walk(@gardener.cell.next(direction))
+    :face(direction) => @face(direction)
+    :wait => :waited
+  }
+
+  if effect.takes_a_turn() {
+    @turns_left -= 1
+    watched = @sight().watched()
+    for index in 0..@places.size { @creep(index, watched) }
+  }
+
+  effect
+}
+
+fn Night.face(edit self, direction: Direction) -> Effect {
+  if direction == @gardener.facing { return :nothing }
+  @gardener.facing = direction
+  :turned
+}
+
+fn Night.walk(edit self, to: Cell) -> Effect {
+  ground = @garden.ground(to)
+  if ground is :lamp { return @switch_lamp(to) }
+  if ground is not :lawn { return :blocked(ground) }
+  if @places.find(to) is some(index) { return :bumped(@garden.statues[index].figure) }
+  @gardener.cell = to
+  :walked
+}
+
+fn Night.switch_lamp(edit self, lamp: Cell) -> Effect {
+  if @lit_lamps.swap_remove(lamp) { return :doused_lamp }
+  @lit_lamps.add(lamp)
+  :lit_lamp
+}
+
+fn Night.creep(edit self, index: Size, watched: Set<Cell>) {
+  gait = @garden.statues[index].figure.gait
+  choices = Chase { garden: @garden, gait, gardener: @gardener.cell, statues: @places }.choices(
+    @places[index],
+    watched,
+  )
+  @places[index] = choices[@whim.below(choices.size)]
+}
