@@ -1,5 +1,6 @@
 // One night in a garden, a turn at a time.
 import random
+import ./chart { Chart, found_in }
 import ./chase { Chase }
 import ./garden { Figure, Garden, Gardener, Ground }
 import ./grid { Cell, Direction }
@@ -31,19 +32,23 @@ pub type Night {
   pub readonly gardener: Gardener,
   pub readonly lit_lamps: Set<Cell>,
   pub readonly turns_left: Size,
+  pub readonly chart: Chart,
   // Where the statues really are, in the garden's order. It's private, so no screen can show it.
   places: List<Cell>,
   // Chooses between routes that tie.
   whim: random.Rng,
 }
 
+// She begins knowing where they all stood at dusk.
 pub fn Night.new(garden: Garden, turns: Size, seed: u32) -> Night {
+  places = garden.statues.map(statue => statue.start)
   Night {
     garden,
     gardener: garden.entrance,
     lit_lamps: garden.lit_at_dusk,
     turns_left: turns,
-    places: garden.statues.map(statue => statue.start),
+    chart: Chart(places),
+    places,
     whim: random.new(seed),
   }
 }
@@ -63,12 +68,7 @@ pub fn Night.act(edit self, action: Action) -> Effect {
     :wait => :waited
   }
 
-  if effect.takes_a_turn() {
-    @turns_left -= 1
-    watched = @sight().watched()
-    for index in 0..@places.size { @creep(index, watched) }
-  }
-
+  if effect.takes_a_turn() { @pass_turn() }
   effect
 }
 
@@ -82,6 +82,8 @@ fn Night.walk(edit self, to: Cell) -> Effect {
   ground = @garden.ground(to)
   if ground is :lamp { return @switch_lamp(to) }
   if ground is not :lawn { return :blocked(ground) }
+
+  @examine(Set.of([to]))  // She feels her way, even backward.
   if @places.find(to) is some(index) { return :bumped(@garden.statues[index].figure) }
   @gardener.cell = to
   :walked
@@ -93,6 +95,18 @@ fn Night.switch_lamp(edit self, lamp: Cell) -> Effect {
   :lit_lamp
 }
 
+fn Night.pass_turn(edit self) {
+  watched = @sight().watched()
+  @examine(watched)
+  for index in 0..@places.size { @creep(index, watched) }
+  @turns_left -= 1
+
+  // When the night is over, she finds out where they all are.
+  if @outcome() is none { @chart.note_not_won(@garden) } else { @chart = Chart(@places) }
+}
+
+fn Night.examine(edit self, cells: Set<Cell>) { @chart.note_found(cells, found_in(cells, @places)) }
+
 fn Night.creep(edit self, index: Size, watched: Set<Cell>) {
   gait = @garden.statues[index].figure.gait
   choices = Chase { garden: @garden, gait, gardener: @gardener.cell, statues: @places }.choices(
@@ -100,4 +114,5 @@ fn Night.creep(edit self, index: Size, watched: Set<Cell>) {
     watched,
   )
   @places[index] = choices[@whim.below(choices.size)]
+  @chart.creep(@garden, index, @gardener.cell, watched)
 }

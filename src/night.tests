@@ -57,17 +57,75 @@ test "each other's pedestals won't do" {
   expect night.places.map(place => place.x) == [1, 5] and night.outcome() is none
 }
 
-test "nothing is seen to move, and nobody collides" (seed: u32, actions: List<Action>) {
+test "nothing is seen to move, the shade is true, and nobody collides" (
+  seed: u32,
+  actions: List<Action>,
+) {
   var night = Night(samples.random_garden(seed), 40, seed)
   for action in actions {
     before = night.places
     _ = night.act(action)
     watched = night.sight().watched()
     for index, place in night.places {
+      expect night.chart.shade(index).has(place)
       expect place == before[index] or not (watched.has(place) or watched.has(before[index]))
     }
 
     everyone = Set.of(night.places + [night.gardener.cell])
     expect everyone.size == 5 and everyone.all(cell => night.garden.ground(cell) == :lawn)
+  }
+}
+
+fn Night.shaded(self) -> List<(Int, Int)> { @chart.shade(0).map(cell => (cell.x, cell.y)).sorted() }
+
+test "the shade spreads where routes tie, and a look shrinks it" {
+  var night = night_in(["L....", ".....", ".....", "l..>."], seed: u32(each(0..4)))
+  expect night.shaded() == [(0, 0)]
+  _ = night.act(:wait)
+  expect night.shaded() == [(0, 1), (1, 0)]
+  _ = night.act(:wait)
+  expect night.shaded() == [(0, 2), (1, 1), (2, 0)]
+  _ = night.act(:face(:west))
+  expect night.chart.shade(0).keys() == night.places
+}
+
+test "she learns by backing into a shaded cell, whether or not the statue is there" {
+  var night = night_in(["L..", ".#.", "..v", "l.."], seed: u32(each(0..8)))
+  for _ in 0..3 { _ = night.act(:wait) }
+  expect night.shaded() == [(1, 2), (2, 1)]
+  _ = night.act(:walk(:north))
+  expect night.chart.shade(0).keys() == night.places
+}
+
+// All that she can tell from taking an action.
+fn Night.experience(edit self, action: Action) -> (Effect, Outcome?, List<(Int, Cell)>) {
+  effect = @act(action)
+  watched = @sight().watched()
+  var seen = List<(Int, Cell)>()
+  for index, place in @places {
+    if watched.has(place) { seen.push((index, place)) }
+  }
+
+  (effect, @outcome(), seen)
+}
+
+// Looks for a night that really ends each way that the map allows, and that she couldn't tell
+// apart.
+test "all that the map allows could have happened" (seed: u32, actions: [Action; 4]) {
+  var night = Night(samples.random_garden(seed), 99, seed)
+  for action in actions {
+    before = night
+    noticed = night.experience(action)
+    var happened = Set<List<Cell>>()
+    for whim in 0..5000 {
+      for places in before.chart.arrangements {
+        var other = Night { ..before, places, chart: Chart(places), whim: random.new(whim) }
+        if other.experience(action) == noticed { happened.add(other.places) }
+      }
+
+      if whim >= 8 and happened.size >= night.chart.arrangements.size { break }
+    }
+
+    expect night.chart.arrangements == happened and happened.has(night.places)
   }
 }
