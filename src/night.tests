@@ -1,4 +1,5 @@
 import ./samples
+import ./tour
 
 fn night_in(rows: [Str], turns: Size = 99, seed: u32 = 0) -> Night {
   Night(Garden.parse(rows.join("\n")), turns, seed)
@@ -127,5 +128,46 @@ test "all that the map allows could have happened" (seed: u32, actions: [Action;
     }
 
     expect night.chart.arrangements == happened and happened.has(night.places)
+  }
+}
+
+// Follows every way that ties could fall. A chart that's told nothing lists them.
+fn always_wins(start: Night, actions: [Action]) -> Bool {
+  var nights: List<Night> = [start]
+  for action in actions {
+    var unfinished = Map<List<Cell>, Night>()
+    for before in nights {
+      var after = copy before, chart = Chart(before.places)
+      if not after.act(action).takes_a_turn() { return false }
+      for index in 0..before.places.size {
+        chart.creep(after.garden, index, after.gardener.cell, after.sight().watched())
+      }
+
+      chart.note_not_won(after.garden)
+      for places in chart.arrangements {
+        unfinished[places] = Night { ..after, places, chart: Chart(places) }
+      }
+    }
+
+    nights = unfinished.values()
+  }
+
+  nights.is_empty()
+}
+
+test "every garden can be won before dawn, however the ties fall" {
+  index = each(0..tour.levels.size)
+  expect always_wins(tour.levels[index].begin(0), samples.actions_in(samples.solutions[index]))
+}
+
+test "no garden is won by standing still, however the ties fall" {
+  night = tour.levels[each(0..tour.levels.size)].begin(0)
+  var chart = copy night.chart
+  for _ in 0..night.turns_left {
+    for index in 0..night.places.size {
+      chart.creep(night.garden, index, night.gardener.cell, night.sight().watched())
+    }
+
+    expect not chart.arrangements.any(places => night.garden.are_all_home(places))
   }
 }

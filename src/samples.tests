@@ -1,6 +1,7 @@
-// Gardens for other tests to use.
+// Gardens and walks for other tests to use.
 import random
 import ./garden { Garden }
+import ./night { Action }
 
 // A small, crowded garden with all of the statues. It may well be impossible to win.
 pub fn random_garden(seed: u32) -> Garden {
@@ -12,4 +13,33 @@ pub fn random_garden(seed: u32) -> Garden {
   rng.shuffle(edit marks)
   rows = marks.chunks(8).map(row => row.map(mark => "{mark}").join(""))
   Garden.parse(rows.join("\n"))
+}
+
+// A way to win each garden of the tour. n e s w walk, ^ > v < turn, and a dot waits.
+pub const solutions: List<Text> = [
+  ">sseeseenn<n",
+  "<v<><sev.",
+  "nnwn.ss.",
+  "sssw.wweev.",
+  "eewwn.s^w",
+  "nweeeeesee^",
+  "...>......",
+  "wn<>.^ene<",
+  "w<>e^<nvwnnn",
+  "^es>wnvsswes^e",
+]
+
+pub fn actions_in(walk: Str) -> List<Action> {
+  walk.char_list().map(mark => match mark {
+    'n' => Action.walk(:north)
+    'e' => Action.walk(:east)
+    's' => Action.walk(:south)
+    'w' => Action.walk(:west)
+    '^' => Action.face(:north)
+    '>' => Action.face(:east)
+    'v' => Action.face(:south)
+    '<' => Action.face(:west)
+    '.' => Action.wait
+    else => panic("not an action")
+  })
 }

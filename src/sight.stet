@@ -26,6 +26,8 @@ pub fn Sight.new(garden: Garden, gardener: Gardener, lit_lamps: Set<Cell>) -> Si
   Sight { direct, reflected: gaze.reflected, lamplit }
 }
 
+pub fn Sight.sees(self, cell: Cell) -> Bool { @direct.has(cell) or @reflected.has(cell) }
+
 pub fn Sight.watched(self) -> Set<Cell> { @direct.union(@reflected) }
 
 fn lamplight(garden: Garden, lit_lamps: Set<Cell>) -> Set<Cell> {

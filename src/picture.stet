@@ -1,0 +1,114 @@
+// Draws the gardener's map. All that matters has its own marks, so it can be read without color.
+import extra/tui { Color, Frame, Style }
+import ./garden { Figure }
+import ./grid { Cell, Direction }
+import ./night { Night }
+import ./sight { Sight }
+
+// A cell has two rows: whoever stands there, and below that what they stand on.
+pub const cell_columns = 5
+pub const cell_rows = 2
+
+pub const hedge_green = Color.numbered(28)
+pub const lamp_yellow = Color.numbered(226)
+pub const seen_style = Style { color: :numbered(179), background: :numbered(94) }
+pub const reflected_style = Style { color: :numbered(117), background: :numbered(24) }
+pub const shade_style = Style { color: :numbered(97), background: :numbered(53) }
+
+pub table color_of(figure: Figure) -> Color {
+  :lion   => :numbered(221)
+  :cub    => :numbered(157)
+  :dancer => :numbered(218)
+  :bishop => :numbered(159)
+}
+
+pub table sprite_of(figure: Figure) -> Str {
+  :lion   => `{L}`
+  :cub    => `(C)`
+  :dancer => `\D/`
+  :bishop => `/B\`
+}
+
+table gardener_sprite(facing: Direction) -> Str {
+  :north => "▲@▲"
+  :east  => " @►"
+  :south => "▼@▼"
+  :west  => "◄@ "
+}
+
+pub fn draw(edit frame: Frame, night: Night) {
+  sight = night.sight()
+  shades = List.filled_by(night.garden.statues.size, index => night.chart.shade(index))
+  for cell in night.garden.cells() {
+    var tile = ground_tile(night, sight, cell)
+    tile.add_statues(night, shades, cell, is_seen: sight.sees(cell) or night.outcome() is not none)
+    if night.garden.statues.first_where(statue => statue.pedestal == cell) is some(owner) {
+      tile.stamp(1, "╘═{owner.figure.letter}═╛", color_of(owner.figure))
+    }
+
+    if cell == night.gardener.cell {
+      tile.stamp(0, gardener_sprite(night.gardener.facing), :numbered(231))
+    }
+
+    frame.put_frame(cell.x * cell_columns, cell.y * cell_rows, tile.frame)
+  }
+}
+
+type Tile { frame: Frame, background: Color }
+
+fn Tile.new(top: Str, bottom: Str, style: Style) -> Tile {
+  var frame = Frame((cell_columns, cell_rows))
+  frame.put(0, 0, top, style)
+  frame.put(0, 1, bottom, style)
+  Tile { frame, background: style.background }
+}
+
+// Puts text in the middle of a row.
+fn Tile.stamp(edit self, row: Int, text: Str, color: Color) {
+  style = Style { color, background: @background, bold: true }
+  @frame.put((cell_columns + 1 - text.char_count()) / 2, row, text, style)
+}
+
+fn ground_tile(night: Night, sight: Sight, cell: Cell) -> Tile {
+  match night.garden.ground(cell) {
+    :hedge => Tile("♣ ♣ ♣", " ♣ ♣ ", Style { color: hedge_green, background: :numbered(22) })
+    :pool => Tile("~ ≈ ~", " ≈ ~ ", Style { color: :numbered(75), background: :numbered(18) })
+    :lawn => lawn_tile(sight, cell)
+    :lamp => {
+      var tile = lawn_tile(sight, cell)
+      is_lit = night.lit_lamps.has(cell)
+      color = if is_lit { lamp_yellow } else { Color.numbered(250) }
+      tile.stamp(0, if is_lit { "-[*]-" } else { " [ ] " }, color)
+      tile.stamp(1, "┴", color)
+      tile
+    }
+  }
+}
+
+// The dark is checkered, to help with counting cells and with following a bishop.
+fn lawn_tile(sight: Sight, cell: Cell) -> Tile {
+  if sight.direct.has(cell) { return Tile("     ", "  ·  ", seen_style) }
+  if sight.reflected.has(cell) { return Tile("     ", "  °  ", reflected_style) }
+  gray = if sight.lamplit.has(cell) { 238 } else { 233 }
+  Tile("     ", "     ", Style { background: :numbered(u8(gray + (cell.x + cell.y) % 2)) })
+}
+
+fn Tile.add_statues(edit self, night: Night, shades: [Set<Cell>], cell: Cell, is_seen: Bool) {
+  var letters = ""
+  for index, statue in night.garden.statues {
+    if not shades[index].has(cell) { continue }
+    if not is_seen { self = Tile("░░░░░", "░░░░░", shade_style) }
+    letters.push_char(statue.figure.letter)
+
+    // No other statue can be in a cell where one is known to be.
+    if shades[index].size == 1 {
+      @stamp(0, sprite_of(statue.figure), color_of(statue.figure))
+    } else {
+      @stamp(
+        0,
+        "{letters}?",
+        if letters.size == 1 { color_of(statue.figure) } else { :numbered(252) },
+      )
+    }
+  }
+}

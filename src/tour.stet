@@ -1,0 +1,149 @@
+// The gardens that come with the game, easiest first.
+import ./garden { Garden }
+import ./night { Night }
+
+pub data Level { title: Text, turns: Size, advice: Text, plan: Text }
+
+pub fn Level.begin(self, seed: u32) -> Night {
+  plot = Garden.parse(@plan) catch _ { panic("a built-in garden has a bad plan") }
+  Night(plot, @turns, seed)
+}
+
+// A plan of up to 11 by 9 cells fits a terminal of 80 by 24.
+pub const levels: List<Level> = [
+  Level {
+    title: "The Lion's Walk",
+    turns: 30,
+    advice: "Turn your back and the lion will follow. Lead it to its pedestal.",
+    plan: """
+      . . . . # . . . .
+      L . . < # . . . .
+      . . . . # . # l #
+      . . . . . . # . #
+      . . . . # . . . .
+      """,
+  },
+  Level {
+    title: "The Gateposts",
+    turns: 30,
+    advice: "Both must be home at once. Watch the early one while the other catches up.",
+    plan: """
+      . . . # # . # # . . C
+      . # . # . . . # . # #
+      . # . l . ^ . c . . .
+      . # # # . . . # # # .
+      L . . # # . # # . . .
+      """,
+  },
+  Level {
+    title: "The Bishop's Lawn",
+    turns: 30,
+    advice: "A bishop may zig or zag. The shading shows where he could be.",
+    plan: """
+      . . . . . . . . . . .
+      . . . . . . . # b . .
+      . . . . . . . # . . .
+      B . . . . . . . . > .
+      . . . # . . . . . . .
+      . . . # . . . . . . .
+      . . . . . . . . . . .
+      """,
+  },
+  Level {
+    title: "The Canal",
+    turns: 30,
+    advice: "A dancer leaps over water, but never over a hedge or through your gaze.",
+    plan: """
+      D . . . ~ . . . . . .
+      . . . . ~ . . # # . .
+      . . . . ~ . . . . . .
+      . . . . ~ . . . . > .
+      . . . . ~ . . . . . .
+      . . . . ~ . . # # . .
+      . . . . ~ . . d . . .
+      """,
+  },
+  Level {
+    title: "The Yew Screen",
+    turns: 36,
+    advice: "Keep the lion in view, and let the hedge hide the bishop.",
+    plan: """
+      L . . . . . . . .
+      . . . l . . . . .
+      . . . . . . < b .
+      . . # # # # # . .
+      . . . . . . . . .
+      B . . . . . . . .
+      """,
+  },
+  Level {
+    title: "The Lamplighter",
+    turns: 36,
+    advice: "Walk into the lamp to light it. Then you can watch the lion from afar.",
+    plan: """
+      C . . . . . . . . . .
+      . # # # # . # # # # .
+      . . ! . . . . c . . .
+      L l . < . . . . . . .
+      . . . . . . . . . . .
+      """,
+  },
+  Level {
+    title: "The Looking Glass",
+    turns: 24,
+    advice: "A pool shows what's behind you, and needs no lamp.",
+    plan: """
+      # # # # # . . . . . #
+      L . . l . . . . ^ . ~
+      # # # # # . . . . . #
+      C . . . # # # # c # #
+      . . # . . . . . . . .
+      """,
+  },
+  Level {
+    title: "The Long Water",
+    turns: 42,
+    advice: "Seen at a slant, the water shows what lies round the hedge.",
+    plan: """
+      . . ~ ~ ~ ~ ~ ~ ~ . .
+      . . . . . . . . . . .
+      . . . . . # . . . . .
+      . . l . ^ # . d . . .
+      . . . . . # . . . . .
+      . . . . . # . . . . .
+      . . L . . # . . . . D
+      """,
+  },
+  Level {
+    title: "Pas de Trois",
+    turns: 60,
+    advice: "Settle one at a time, and keep the settled ones in sight.",
+    plan: """
+      D . . . . # . . . . B
+      . . . . . . . . . . .
+      . . # . . d . . # . .
+      . . . . . ! . b . . .
+      L . . l . . . . . . .
+      . . # . . v . . # . .
+      . . . . . . . . . . .
+      . . . . # . # . . . .
+      . . . . . . . . . . .
+      """,
+  },
+  Level {
+    title: "The Grand Parterre",
+    turns: 72,
+    advice: "Everyone is out tonight. You'll want all that you have learned.",
+    plan: """
+      L . . . . # . . . . .
+      # # # # . * . # # # C
+      . . . . l . c . . . .
+      . # . . . . . . . # .
+      . . . . . v . . . . .
+      . ! . . . . . b . ! .
+      . . . . . . . . . . .
+      . . . # . d . # . . .
+      D . . . . ~ . . . . B
+      """,
+  },
+]
