@@ -3,8 +3,10 @@ import extra/term_ui as ui
 import extra/tui { Key, Run, Style }
 import ./app { App }
 import ./gait { Gait }
+import ./garden { Figure }
 import ./night { Action, Effect, Night }
 import ./picture
+import ./tour { levels }
 
 const muted = Style { color: :numbered(246) }
 const strong = Style { bold: true }
@@ -23,11 +25,65 @@ pub fn show(edit app: App) {
     if columns < min_columns or rows < min_rows {
       ui.text("Please enlarge the terminal to {min_columns} by {min_rows}, or press q to quit.")
     } else {
-      garden_screen(edit app)
+      match app.screen {
+        :menu(selected) => menu_screen(edit app, selected)
+        :garden => garden_screen(edit app)
+      }
     }
   }))
 
   if ui.is_pressed(:char('q')) { ui.quit() }
+}
+
+const rules: List<Text> = [
+  "Get every statue onto its own pedestal, all at the same moment, by dawn.",
+  "After each move of yours, each statue that you can't see takes one stride, by a shortest route, until it's beside you. It never steps into view.",
+  "You see only what's ahead and lit, by your lantern or a lamp. Hedges hide things. Your gaze bounces off a pool's edge, and then needs no light.",
+]
+
+fn menu_screen(edit app: App, selected: Size) {
+  ui.spacer()
+  ui.label("P U T T I N G   B A C K   T H E   S T A T U E S", style: strong, align: :center)
+  if app.won_levels.size == levels.size {
+    ui.label("Every garden is in order. Nobody will ever know.", style: good_news, align: :center)
+  } else {
+    ui.label("They follow you, but only while you aren't looking.", style: muted, align: :center)
+  }
+
+  ui.row(padding: (0, 1), () => {
+    ui.spacer()
+    ui.panel("Gardens", width: :fixed(28), padding: (0, 1), () => garden_list(edit app, selected))
+    ui.column(width: :fixed(50), gap: 1, padding: (2, 0), () => how_to_play())
+    ui.spacer()
+  })
+
+  ui.spacer()
+  ui.label("↑↓ choose  enter play  q quit", style: muted, align: :center)
+}
+
+fn garden_list(edit app: App, selected: Size) {
+  chosen = ui.list("gardens", levels.size, selected, height: :fixed(levels.size), index => {
+    tick = if app.won_levels.has(index) { "✓" } else { " " }
+    ui.label("{tick} {"{index + 1}".pad_start(2)}. {levels[index].title}")
+  })
+
+  app.screen = :menu(chosen)
+  if ui.is_pressed(:enter) { app.open(chosen) }
+}
+
+fn how_to_play() {
+  for rule in rules { ui.text(rule) }
+  ui.column(() => {
+    for figure in Figure.all {
+      figure_line(figure, "{figure.title}: {gait_rule(figure.gait)}")
+    }
+  })
+}
+
+table gait_rule(gait: Gait) -> Str {
+  :prowl => "one cell, straight"
+  :leap  => "a knight's move, even over water"
+  :glide => "one cell, diagonally"
 }
 
 table action_for(key: Key) -> Action? {
@@ -51,7 +107,7 @@ fn garden_screen(edit app: App) {
   ui.spacer()
   news_line(app)
   ui.label(
-    "arrows walk  wasd look  space wait  u undo  r restart  q quit",
+    "arrows walk  wasd look  space wait  u undo  r restart  esc menu  q quit",
     style: muted,
     align: :center,
   )
@@ -64,6 +120,8 @@ fn garden_screen(edit app: App) {
 
   if ui.is_pressed(:char('u')) { app.undo() }
   if ui.is_pressed(:char('r')) { app.begin(app.level_index) }
+  if ui.is_pressed(:escape) or ui.is_pressed(:char('?')) { app.show_menu() }
+  if app.night.outcome() == :won and ui.is_pressed(:enter) { app.go_on() }
 }
 
 fn map_and_sidebar(night: Night) {
@@ -92,8 +150,7 @@ fn sidebar(night: Night) {
   ui.label("")
   for index, statue in night.garden.statues {
     figure = statue.figure
-    style = Style { color: picture.color_of(figure), bold: true }
-    key_line(picture.sprite_of(figure), style, "{figure.title}, {gait_name(figure.gait)}")
+    figure_line(figure, "{figure.title}, {gait_name(figure.gait)}")
     ui.label("    {whereabouts(night, index)}", style: muted)
   }
 
@@ -102,6 +159,10 @@ fn sidebar(night: Night) {
   key_line(" ° ", picture.reflected_style, "seen in a pool")
   key_line("░░░", picture.shade_style, "could be here")
   key_line("╘═╛", strong, "pedestal")
+}
+
+fn figure_line(figure: Figure, text: Str) {
+  key_line(picture.sprite_of(figure), Style { color: picture.color_of(figure), bold: true }, text)
 }
 
 fn key_line(mark: Str, style: Style, meaning: Str) {
@@ -123,7 +184,7 @@ fn whereabouts(night: Night, index: Size) -> Text {
 
 fn news_line(app: App) {
   (news, style) = match app.night.outcome() {
-    some(:won) => (Text("Every statue is home!"), good_news)
+    some(:won) => (Text("Every statue is home! Press enter to go on."), good_news)
     some(:too_late) =>
       (Text("Dawn breaks on an empty pedestal. Press u to undo, or r to restart."), bad_news)
     none => (describe(app.last_effect), Style {})

@@ -1,3 +1,4 @@
+import ./samples
 import ./tour { levels }
 
 // Returns the text on the screen after these keys are typed.
@@ -45,4 +46,46 @@ test "a terminal that's too small says so, and no turn passes" {
   app.begin(0)
   expect app.type_in(" ", size: each((79, 24), (80, 23))).contains("enlarge")
   expect app.night.turns_left == levels[0].turns
+}
+
+const escape = "\x1b"
+
+test "the menu opens the garden that's chosen" {
+  var app = App(0)
+  menu = app.type_in("")
+  expect menu.contains("The Grand Parterre") and menu.contains("Bishop:") and not menu.contains("…")
+  expect app.type_in("\x1b[B\r").contains(levels[1].advice)
+}
+
+test "reading the rules doesn't lose the night, and enter doesn't skip it" {
+  expect screen_after("j{each(escape, "?")}\r\r", level_index: 3)
+    == screen_after("j", level_index: 3)
+}
+
+fn keys_for(walk: Str) -> Text {
+  var keys = ""
+  for action in samples.actions_in(walk) {
+    key = "hjklwasd ".char_list().first_where(letter => action_for(:char(letter)) == action)
+    keys.push_char(key else panic("every action has a key"))
+  }
+
+  keys
+}
+
+test "the whole tour can be played from the keyboard" {
+  var app = App(u32(each(0..3)))
+  for walk in samples.solutions {
+    expect app.type_in("\r{keys_for(walk)}").contains("Every statue is home")
+  }
+
+  menu = app.type_in("\r")
+  expect menu.count("✓") == levels.size and menu.contains("Every garden is in order")
+}
+
+test "no keys break the screen" (seed: u32, choices: [u8; 30]) {
+  keys = ["h", "j", "k", "l", "w", "a", "s", "d", " ", "u", "r", "\r", "?", "\x1b[B"]
+  var app = App(seed)
+  app.begin(seed % levels.size)
+  screen = app.type_in(choices.map(choice => keys[choice % keys.size]).join(""))
+  expect screen.contains("q quit") and not screen.contains("…")
 }

@@ -1,6 +1,4 @@
 // Types into the built program, PROGRAM, on a terminal of its own, and checks what it draws.
-//
-// Keep this to starting, a key or two and quitting. Test whole screens with a ui.Session.
 import exec
 import net
 import settings
@@ -29,6 +27,8 @@ fn main() {
   :started(child) = exec.start(program, options) else panic("it didn't start")
   terminal = Exec.stream(child, :input) else panic("it has no terminal")
   var screen = tui.Pane.new(80, 24, 0)
+  wait_for(terminal, edit screen, "Gardens")
+  terminal.add("\r".bytes)
   wait_for(terminal, edit screen, "Dawn in 30 turns")
   terminal.add("djjlljllkkak".bytes)
   wait_for(terminal, edit screen, "Every statue is home")
