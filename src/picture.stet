@@ -14,6 +14,8 @@ pub const lamp_yellow = Color.numbered(226)
 pub const seen_style = Style { color: :numbered(179), background: :numbered(94) }
 pub const reflected_style = Style { color: :numbered(117), background: :numbered(24) }
 pub const shade_style = Style { color: :numbered(97), background: :numbered(53) }
+const watched_water = Style { color: :numbered(153), background: :numbered(26) }
+const dark_water = Style { color: :numbered(26), background: :numbered(17) }
 
 pub table color_of(figure: Figure) -> Color {
   :lion   => :numbered(221)
@@ -72,7 +74,8 @@ fn Tile.stamp(edit self, row: Int, text: Str, color: Color) {
 fn ground_tile(night: Night, sight: Sight, cell: Cell) -> Tile {
   match night.garden.ground(cell) {
     :hedge => Tile("♣ ♣ ♣", " ♣ ♣ ", Style { color: hedge_green, background: :numbered(22) })
-    :pool => Tile("~ ≈ ~", " ≈ ~ ", Style { color: :numbered(75), background: :numbered(18) })
+    :pool if sight.sees(cell) => Tile("≈ ≈ ≈", " ≈ ≈ ", watched_water)
+    :pool => Tile("~ ~ ~", " ~ ~ ", dark_water)
     :lawn => lawn_tile(sight, cell)
     :lamp => {
       var tile = lawn_tile(sight, cell)

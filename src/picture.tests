@@ -11,9 +11,14 @@ fn drawn(rows: [Str], walk: Str = "", turns: Size = 99, seed: u32 = 0) -> List<T
 
 test "each thing in a garden has its own marks" {
   expect drawn(["#*!.>.Ll~"]) == [
-    `♣ ♣ ♣-[*]- [ ]        @►       {L}      ~ ≈ ~`,
-    ` ♣ ♣   ┴    ┴    °    ·    ·    ·  ╘═L═╛ ≈ ~`,
+    `♣ ♣ ♣-[*]- [ ]        @►       {L}      ≈ ≈ ≈`,
+    ` ♣ ♣   ┴    ┴    °    ·    ·    ·  ╘═L═╛ ≈ ≈`,
   ]
+}
+
+test "water that a dancer could leap unseen looks different" {
+  expect drawn(["~>Ll"])[0].starts_with("~ ~ ~")
+  expect drawn(["~<Ll"])[0].starts_with("≈ ≈ ≈")
 }
 
 test "an unseen statue whose place she knows is drawn in shade" {

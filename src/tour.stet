@@ -14,7 +14,7 @@ pub const levels: List<Level> = [
   Level {
     title: "The Lion's Walk",
     turns: 30,
-    advice: "Turn your back and the lion will follow. Lead it to its pedestal.",
+    advice: "Press d to turn your back, and the lion will follow. Lead it to its pedestal.",
     plan: """
       . . . . # . . . .
       L . . < # . . . .

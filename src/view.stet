@@ -171,7 +171,7 @@ fn key_line(mark: Str, style: Style, meaning: Str) {
 
 table gait_name(gait: Gait) -> Str {
   :prowl => "straight"
-  :leap  => "L-leaps"
+  :leap  => "leaping"
   :glide => "diagonal"
 }
 
