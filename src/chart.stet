@@ -1,7 +1,7 @@
 // The gardener's map. It holds every arrangement of the statues that fits all that she has noticed.
 // It keeps whole arrangements because statues get in each other's way, so finding one can place
 // another.
-import ./chase { Chase }
+import ./chase { choices }
 import ./garden { Garden }
 import ./grid { Cell }
 
@@ -31,16 +31,24 @@ pub fn Chart.note_not_won(edit self, garden: Garden) {
 
 // Allows for each stride that one statue may have taken.
 pub fn Chart.creep(edit self, garden: Garden, index: Size, gardener: Cell, watched: Set<Cell>) {
-  gait = garden.statues[index].figure.gait
+  claim every statues in old @arrangements {
+    every to in choices(garden, statues, index, gardener, watched) {
+      @arrangements.has(moved(statues, index, to))
+    }
+  }
+
   var after = Set<List<Cell>>()
   for statues in @arrangements {
-    chase = Chase { garden, gait, gardener, statues }
-    for to in chase.choices(statues[index], watched) {
-      var moved = statues
-      moved[index] = to
-      after.put(moved)
+    for to in choices(garden, statues, index, gardener, watched) {
+      after.put(moved(statues, index, to))
     }
   }
 
   @arrangements = after
+}
+
+pub fn moved(places: [Cell], index: Size, to: Cell) -> List<Cell> {
+  var after = copy places
+  after[index] = to
+  after
 }

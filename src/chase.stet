@@ -10,6 +10,18 @@ pub data Chase {
   statues: [Cell],  // where all of them stand
 }
 
+// Where the garden's statue number `index` may be after its turn.
+pub fn choices(
+  garden: Garden,
+  statues: [Cell],
+  index: Size,
+  gardener: Cell,
+  watched: Set<Cell>,
+) -> List<Cell> {
+  gait = garden.statues[index].figure.gait
+  Chase { garden, gait, gardener, statues }.choices(statues[index], watched)
+}
+
 // Where the statue at `from` may be after its turn. There's a choice only if routes tie.
 pub fn Chase.choices(self, from: Cell, watched: Set<Cell>) -> List<Cell> {
   if watched.has(from) { return [from] }

@@ -1,7 +1,7 @@
 // One night in a garden, a turn at a time.
 import random
-import ./chart { Chart, found_in }
-import ./chase { Chase }
+import ./chart { Chart, found_in, moved }
+import ./chase { choices }
 import ./garden { Figure, Garden, Gardener, Ground }
 import ./grid { Cell, Direction }
 import ./sight { Sight }
@@ -38,6 +38,8 @@ pub type Night {
   // Chooses between routes that tie.
   whim: random.Rng,
 }
+  // The truth is always among the arrangements on her map.
+  claim @chart.arrangements.has(@places)
 
 // She begins knowing where they all stood at dusk.
 pub fn Night.new(garden: Garden, turns: Size, seed: u32) -> Night {
@@ -54,6 +56,15 @@ pub fn Night.new(garden: Garden, turns: Size, seed: u32) -> Night {
 }
 
 pub fn Night.sight(self) -> Sight { Sight(@garden, @gardener, @lit_lamps) }
+
+// The cells that her map shades for one statue.
+pub fn Night.shade(self, index: Size) -> Set<Cell> {
+  require index < @places.size
+
+  claim result.has(@places[index])
+
+  @chart.shade(index)
+}
 
 pub fn Night.outcome(self) -> Outcome? {
   if @garden.are_all_home(@places) { :won } else if @turns_left == 0 { :too_late } else { none }
@@ -108,11 +119,7 @@ fn Night.pass_turn(edit self) {
 fn Night.examine(edit self, cells: Set<Cell>) { @chart.note_found(cells, found_in(cells, @places)) }
 
 fn Night.creep(edit self, index: Size, watched: Set<Cell>) {
-  gait = @garden.statues[index].figure.gait
-  choices = Chase { garden: @garden, gait, gardener: @gardener.cell, statues: @places }.choices(
-    @places[index],
-    watched,
-  )
-  @places[index] = choices[@whim.below(choices.size)]
+  open = choices(@garden, @places, index, @gardener.cell, watched)
+  @places = moved(@places, index, open[@whim.below(open.size)])
   @chart.creep(@garden, index, @gardener.cell, watched)
 }

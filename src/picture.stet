@@ -40,7 +40,7 @@ table gardener_sprite(facing: Direction) -> Str {
 
 pub fn draw(edit frame: Frame, night: Night) {
   sight = night.sight()
-  shades = List.filled_by(night.garden.statues.size, index => night.chart.shade(index))
+  shades = List.filled_by(night.garden.statues.size, index => night.shade(index))
   for cell in night.garden.cells() {
     var tile = ground_tile(night, sight, cell)
     tile.add_statues(night, shades, cell, is_seen: sight.sees(cell) or night.outcome() is not none)

@@ -176,7 +176,7 @@ table gait_name(gait: Gait) -> Str {
 }
 
 fn whereabouts(night: Night, index: Size) -> Text {
-  shade = night.chart.shade(index).keys()
+  shade = night.shade(index).keys()
   [cell] = shade else return "in one of {shade.size} cells"
   state = if night.sight().sees(cell) { "frozen" } else { "unseen" }
   if cell == night.garden.statues[index].pedestal { "home, {state}" } else { state }
