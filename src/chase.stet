@@ -24,6 +24,17 @@ pub fn choices(
 
 // Where the statue at `from` may be after its turn. There's a choice only if routes tie.
 pub fn Chase.choices(self, from: Cell, watched: Set<Cell>) -> List<Cell> {
+  claim not result.is_empty()
+
+  // It never moves from, over or into a watched cell, and it lands on free lawn.
+  claim every to in result {
+    to == from
+      or (@is_free(to)
+        and not watched.has(from)
+        and not watched.has(to)
+        and every cell in @gait.passes_over(from, to) { not watched.has(cell) })
+  }
+
   if watched.has(from) { return [from] }
   unseen = @first_strides(from).filter(to => {
     not watched.has(to) and not @gait.passes_over(from, to).any(cell => watched.has(cell))

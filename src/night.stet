@@ -67,11 +67,27 @@ pub fn Night.shade(self, index: Size) -> Set<Cell> {
 }
 
 pub fn Night.outcome(self) -> Outcome? {
+  claim (result == :won)
+    == (@places.size == @garden.statues.size
+      and every index in 0..@places.size { @places[index] == @garden.statues[index].pedestal })
+
   if @garden.are_all_home(@places) { :won } else if @turns_left == 0 { :too_late } else { none }
 }
 
 // She acts first, and then each statue that she can't see takes a stride.
 pub fn Night.act(edit self, action: Action) -> Effect {
+  // No statue moves out of a cell that she now sees, or into one.
+  claim stood_still(@sight().direct, old @places, @places)
+  claim stood_still(@sight().reflected, old @places, @places)
+
+  // No move makes anyone collide, or leave the lawn.
+  claim if stand_apart(@garden, old @gardener.cell, old @places) {
+    stand_apart(@garden, @gardener.cell, @places)
+  }
+
+  // The end is final.
+  claim if (old self).outcome() is not none { identical(self, old self) }
+
   if @outcome() is not none { return :nothing }
   effect: Effect = match action {
     :walk(direction) => @walk(@gardener.cell.next(direction))
@@ -81,6 +97,20 @@ pub fn Night.act(edit self, action: Action) -> Effect {
 
   if effect.takes_a_turn() { @pass_turn() }
   effect
+}
+
+spec fn stood_still(watched: Set<Cell>, before: [Cell], after: [Cell]) -> Bool {
+  after.size == before.size and every index in 0..after.size {
+    if watched.has(before[index]) or watched.has(after[index]) { after[index] == before[index] }
+  }
+}
+
+spec fn stand_apart(garden: Garden, gardener: Cell, places: [Cell]) -> Bool {
+  garden.ground(gardener) is :lawn and every index in 0..places.size {
+    garden.ground(places[index]) is :lawn
+      and places[index] != gardener
+      and every other in 0..places.size { other == index or places[other] != places[index] }
+  }
 }
 
 fn Night.face(edit self, direction: Direction) -> Effect {
@@ -109,7 +139,15 @@ fn Night.switch_lamp(edit self, lamp: Cell) -> Effect {
 fn Night.pass_turn(edit self) {
   watched = @sight().watched()
   @examine(watched)
-  for index in 0..@places.size { @creep(index, watched) }
+  for index in 0..@places.size {
+    invariant stood_still(watched, old @places, @places)
+    invariant if stand_apart(@garden, @gardener.cell, old @places) {
+      stand_apart(@garden, @gardener.cell, @places)
+    }
+
+    @creep(index, watched)
+  }
+
   @turns_left -= 1
 
   // When the night is over, she finds out where they all are.
@@ -119,6 +157,11 @@ fn Night.pass_turn(edit self) {
 fn Night.examine(edit self, cells: Set<Cell>) { @chart.note_found(cells, found_in(cells, @places)) }
 
 fn Night.creep(edit self, index: Size, watched: Set<Cell>) {
+  claim stood_still(watched, old @places, @places)
+  claim if stand_apart(@garden, @gardener.cell, old @places) {
+    stand_apart(@garden, @gardener.cell, @places)
+  }
+
   open = choices(@garden, @places, index, @gardener.cell, watched)
   @places = moved(@places, index, open[@whim.below(open.size)])
   @chart.creep(@garden, index, @gardener.cell, watched)
