@@ -1,4 +1,6 @@
 // How one statue follows the gardener.
+part chase_proofs
+
 import ./gait { Gait }
 import ./garden { Garden }
 import ./grid { Cell }
@@ -28,11 +30,15 @@ pub fn Chase.choices(self, from: Cell, watched: Set<Cell>) -> List<Cell> {
 
   // It never moves from, over or into a watched cell, and it lands on free lawn.
   claim every to in result {
-    to == from
-      or (@is_free(to)
-        and not watched.has(from)
-        and not watched.has(to)
-        and every cell in @gait.passes_over(from, to) { not watched.has(cell) })
+    to == from or (@is_free(to) and @goes_unseen(from, to, watched))
+  }
+
+  // It moves only along a shortest route, and it has to if it can do that unseen.
+  claim every to in result { to == from or @begins_shortest_route(from, to) }
+  claim every to: Cell {
+    if @begins_shortest_route(from, to) and @goes_unseen(from, to, watched) {
+      result.has(to) and not result.has(from)
+    }
   }
 
   if watched.has(from) { return [from] }
@@ -46,39 +52,72 @@ pub fn Chase.choices(self, from: Cell, watched: Set<Cell>) -> List<Cell> {
 // The first cell of each shortest route to her side. It's empty if the statue is already there, or
 // has no route.
 fn Chase.first_strides(self, from: Cell) -> List<Cell> {
+  claim every to: Cell { result.has(to) == @begins_shortest_route(from, to) }
+
   if from.is_beside(@gardener) { return [] }
   landings = @gait.landings(from).filter(to => @can_land(from, to))
+  prove every to: Cell { landings.has(to) == @can_stride(from, to) }
 
   // The search spreads out from her, a stride at a time, until it meets one of those landings.
   var rim = @garden.cells().filter(cell => cell.is_beside(@gardener) and @is_free(cell))
   var reached = Set.of(rim)
+  var strides = 0  // Only the proof reads this, but its lemmas need a count that fits an Int.
   while not rim.is_empty() {
+    invariant strides >= 0 and not @arrives_within(from, strides)
+    invariant @has_searched(strides, reached, rim)
+
+    proof nearest_landings(self, from, strides, reached, rim)
     nearest = landings.filter(to => reached.has(to))
+    prove every to: Cell {
+      nearest.has(to) == (@can_stride(from, to) and reached.has(to))
+    }
+
+    prove if not nearest.is_empty() {
+      nearest.has(nearest[0]) and @arrives_within(from, strides + 1)
+    }
+
     if not nearest.is_empty() { return nearest }
+    spec old_rim = rim
+    spec old_reached = reached
     rim = @spread(rim, edit reached)
+    proof search_goes_on(self, strides, old_reached, old_rim, reached, rim)
+    strides += 1
   }
 
+  proof no_route(self, from, strides, reached)
   []
 }
 
 // Adds the free cells that are one stride from the rim to `reached`, and returns those that are
 // new.
 fn Chase.spread(self, rim: [Cell], edit reached: Set<Cell>) -> List<Cell> {
+  claim @spreads(old reached, rim, reached, result)
+
   var added = List<Cell>()
-  for to in rim {
-    for from in @gait.landings(to) {
-      if not reached.has(from) and @is_free(from) and @can_land(from, to) {
-        reached.add(from)
-        added.push(from)
-      }
-    }
+  for done, to in rim {
+    invariant @spreads(old reached, rim[..done], reached, added)
+
+    found = @new_origins(to, reached)
+    reached.extend(found)
+    added.extend(found)
   }
 
   added
 }
 
+fn Chase.new_origins(self, to: Cell, reached: Set<Cell>) -> List<Cell> {
+  claim every from: Cell {
+    result.has(from) == (not reached.has(from) and @is_free(from) and @can_stride(from, to))
+  }
+
+  @gait.landings(to)
+    .filter(from => not reached.has(from) and @is_free(from) and @can_land(from, to))
+}
+
 // A leap clears a pool or a statue, but hedges and lamps are too tall.
 fn Chase.can_land(self, from: Cell, to: Cell) -> Bool {
+  claim if @gait.joins(from, to) { result == @can_stride(from, to) }
+
   @is_free(to) and @gait.passes_over(from, to).all(cell => @garden.ground(cell) is :lawn | :pool)
 }
 

@@ -10,8 +10,24 @@ const prowls = [(0, -1), (1, 0), (0, 1), (-1, 0)]
 const leaps = [(1, -2), (2, -1), (2, 1), (1, 2), (-1, 2), (-2, 1), (-2, -1), (-1, -2)]
 const glides = [(1, -1), (1, 1), (-1, 1), (-1, -1)]
 
+pub spec fn Gait.joins(self, from: Cell, to: Cell) -> Bool {
+  across = (to.x - from.x).abs()
+  down = (to.y - from.y).abs()
+  match self {
+    :prowl => across + down == 1
+    :leap => (across == 1 and down == 2) or (across == 2 and down == 1)
+    :glide => across == 1 and down == 1
+  }
+}
+
+pub spec fn Gait.crosses(self, from: Cell, to: Cell, cell: Cell) -> Bool {
+  self is :leap and cell.touches(from) and cell.touches(to)
+}
+
 // Where one stride could end, on an empty lawn.
 pub fn Gait.landings(self, from: Cell) -> List<Cell> {
+  claim every to: Cell { result.has(to) == @joins(from, to) }
+
   offsets: [(Int, Int)] = match self {
     :prowl => prowls
     :leap => leaps
@@ -23,6 +39,10 @@ pub fn Gait.landings(self, from: Cell) -> List<Cell> {
 
 // The cells that a stride passes over, between its two ends.
 pub fn Gait.passes_over(self, from: Cell, to: Cell) -> List<Cell> {
+  claim if @joins(from, to) {
+    every cell: Cell { result.has(cell) == @crosses(from, to, cell) }
+  }
+
   if self is not :leap { return [] }
   if (to.x - from.x).abs() == 2 {
     x = (from.x + to.x) / 2

@@ -35,6 +35,12 @@ pub fn Cell.squared_distance(self, other: Cell) -> Int {
 }
 
 // Whether the two are the same cell, or touch at a side or a corner.
+pub spec fn Cell.touches(self, other: Cell) -> Bool {
+  -1 <= @x - other.x <= 1 and -1 <= @y - other.y <= 1
+}
+
 pub fn Cell.is_beside(self, other: Cell) -> Bool {
+  claim result == @touches(other)
+
   (@x - other.x).abs() <= 1 and (@y - other.y).abs() <= 1
 }
