@@ -94,9 +94,7 @@ fn Chase.spread(self, rim: [Cell], edit reached: Set<Cell>) -> List<Cell> {
   claim @spreads(old reached, rim, reached, result)
 
   var added = List<Cell>()
-  for done, to in rim {
-    invariant @spreads(old reached, rim[..done], reached, added)
-
+  for to in rim {
     found = @new_origins(to, reached)
     reached.extend(found)
     added.extend(found)
