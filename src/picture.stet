@@ -13,6 +13,7 @@ pub const hedge_green = Color.numbered(28)
 pub const lamp_yellow = Color.numbered(226)
 pub const seen_style = Style { color: :numbered(179), background: :numbered(94) }
 pub const reflected_style = Style { color: :numbered(117), background: :numbered(24) }
+pub const lamplit_style = Style { color: :numbered(143), background: :numbered(238) }
 pub const shade_style = Style { color: :numbered(97), background: :numbered(53) }
 const watched_water = Style { color: :numbered(153), background: :numbered(26) }
 const dark_water = Style { color: :numbered(26), background: :numbered(17) }
@@ -92,8 +93,8 @@ fn ground_tile(night: Night, sight: Sight, cell: Cell) -> Tile {
 fn lawn_tile(sight: Sight, cell: Cell) -> Tile {
   if sight.direct.has(cell) { return Tile("     ", "  ·  ", seen_style) }
   if sight.reflected.has(cell) { return Tile("     ", "  °  ", reflected_style) }
-  gray = if sight.lamplit.has(cell) { 238 } else { 233 }
-  Tile("     ", "     ", Style { background: :numbered(u8(gray + (cell.x + cell.y) % 2)) })
+  if sight.lamplit.has(cell) { return Tile("     ", "  ,  ", lamplit_style) }
+  Tile("     ", "     ", Style { background: :numbered(u8(233 + (cell.x + cell.y) % 2)) })
 }
 
 fn Tile.add_statues(edit self, night: Night, shades: [Set<Cell>], cell: Cell, is_seen: Bool) {

@@ -1,4 +1,5 @@
 import ./garden { Garden }
+import ./night { Action }
 import ./samples
 
 fn drawn(rows: [Str], walk: Str = "", turns: Size = 99, seed: u32 = 0) -> List<Text> {
@@ -37,4 +38,21 @@ test "a cell lists each statue that could be in it" {
 test "dawn shows where they really are" {
   text = drawn(["L..", "...", "l.>"], ".", turns: 1).join("\n")
   expect text.count(`{L}`) == 1 and not text.contains("░")
+}
+
+test "lamplight shows where she isn't looking" {
+  expect drawn(["*.>Ll"])[1].starts_with("  ┴    ,    ·")
+}
+
+test "a statue's letter is drawn in just the cells of its shade" (seed: u32, walk: [Action; 6]) {
+  var night = Night(samples.random_garden(seed), 99, seed), frame = Frame((80, 24))
+  for action in walk { _ = night.act(action) }
+  draw(edit frame, night)
+  rows = frame.text().lines().map(line => line.pad_end(80).char_list())
+  for cell in night.garden.cells() {
+    marks = rows[cell.y * cell_rows][cell.x * cell_columns..][..cell_columns]
+    for index, statue in night.garden.statues {
+      expect marks.has(statue.figure.letter) == night.shade(index).has(cell)
+    }
+  }
 }

@@ -157,6 +157,7 @@ fn sidebar(night: Night) {
   ui.label("")
   key_line(" · ", picture.seen_style, "in sight")
   key_line(" ° ", picture.reflected_style, "seen in a pool")
+  key_line(" , ", picture.lamplit_style, "lit but unseen")
   key_line("░░░", picture.shade_style, "could be here")
   key_line("╘═╛", strong, "pedestal")
 }

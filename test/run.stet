@@ -32,6 +32,14 @@ fn main() {
   wait_for(terminal, edit screen, "Dawn in 30 turns")
   terminal.add("djjlljllkkak".bytes)
   wait_for(terminal, edit screen, "Every statue is home")
+
+  // Wander round the largest garden until dawn, and then take it all back.
+  terminal.add("?{"\x1b[B".repeat(9)}\r".bytes)
+  wait_for(terminal, edit screen, "Dawn in 72 turns")
+  terminal.add("dlll   ahhh   ".repeat(9).bytes)
+  wait_for(terminal, edit screen, "Dawn breaks")
+  terminal.add("u".repeat(72).bytes)
+  wait_for(terminal, edit screen, "Dawn in 72 turns")
   terminal.add("q".bytes)
 
   // Read to the end, since it can't end while the terminal's buffer is full.
