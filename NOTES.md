@@ -17,3 +17,22 @@
 5. Nobody ever stands in a hedge, a pool or a lamp, or in someone else's cell.
 6. I win exactly when every statue is on its own pedestal, by dawn.
 7. Every garden can be won before dawn, without luck.
+
+## Other rules that a player would notice
+- Her gaze is a quarter circle. A cell is seen if any sliver of it is, and statues hide nothing.
+- Her lantern reaches about three cells, and a lamp about two. Hedges stop light too.
+- A pool in her line of sight, and all that it shows, needs no light. A reflection isn't reflected.
+- What she sees after her move decides who is frozen, so a statue moves in the turn that she looks
+  away.
+- The statues move in order: lion, cub, dancer, bishop. Each routes around the others, and stops in
+  any of the eight cells beside her. One that has no route stays still.
+- A dancer leaps over the two cells that touch both ends of her leap. She clears pools and statues,
+  but not hedges or lamps.
+- A bishop can slip between two things that touch at a corner. The gardener can't see between two
+  such hedges.
+- Anyone may walk over any pedestal.
+- She knows where the statues stood at dusk, and is shown where they are when the night ends.
+- Walking, turning, waiting and switching a lamp each take a turn. Bumping into something takes
+  none, and tells her which statue it was.
+- Ties fall at random in each new night. After an undo, the same move has the same result.
+- Every garden is open from the start. The menu's ticks last until the program ends.
