@@ -34,9 +34,11 @@ These hold for any garden, in every turn that finishes. Indexes and overflow are
 - No statue moves out of or into a cell that she sees, directly or in a pool, and a dancer never
   chooses a leap over one. Working out which cells she sees is only tested.
 - A statue chooses only among strides that begin a shortest route to her side, and it can't choose
-  to stay if it could take one unseen. That each statue gets one stride a turn is only tested.
+  to stay if it could take one unseen. That each statue gets one stride a turn, in its own gait, is
+  only tested.
 - A statue's shaded cells always include its true cell. Drawing them is only tested.
-- No move puts anyone in a hedge, a pool, a lamp or someone else's cell.
+- No move puts anyone in a hedge, a pool, a lamp or someone else's cell. That they start apart
+  and on the lawn is only tested.
 - A night is won exactly when every statue is on its own pedestal, and no move changes a night that
   has ended. Counting the turns until dawn is only tested.
 
