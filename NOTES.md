@@ -20,7 +20,7 @@
 
 ## Other rules that a player would notice
 - Her gaze is a quarter circle. A cell is seen if any sliver of it is, and statues hide nothing.
-- Her lantern reaches about three cells, and a lamp about two. Hedges stop light too.
+- Her lantern reaches three cells and a lamp two, to the nearest whole cell. Hedges stop light too.
 - A pool in her line of sight, and all that it shows, needs no light. A reflection isn't reflected.
 - What she sees after her move decides who is frozen, so a statue moves in the turn that she looks
   away.

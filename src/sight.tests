@@ -1,4 +1,6 @@
+import ./plain
 import ./samples
+import ./tour
 
 // Draws o where she sees directly, r where only by reflection, and - elsewhere.
 fn seen_in(rows: [Str]) -> List<Text> {
@@ -29,6 +31,19 @@ test "a lamp shows what's near it, if it's lit and she looks that way" {
   expect seen_in(["<......*..."]) == ["o----------"]
 }
 
+test "a lamp lights two cells each way, but not the corners of that square" {
+  dark = "..........."
+  expect seen_in([dark, dark, dark, ">......*...", dark, dark, dark]) == [
+    "-----------",
+    "--o---ooo--",
+    "-ooo-ooooo-",
+    "oooo-ooooo-",
+    "-ooo-ooooo-",
+    "--o---ooo--",
+    "-----------",
+  ]
+}
+
 test "a hedge stops lamplight" {
   expect seen_in([">.......", "########", "......*."])[0] == "oooo----"
 }
@@ -41,48 +56,45 @@ test "a pool shows what's round a hedge" {
   expect seen_in(["~~~~~~~", ".......", ">..#..."])[2].ends_with("r")
 }
 
-// A plain version, which follows a fan of single rays, each from one grid line to the next.
-fn reach_by_rays(plot: Garden) -> Reach {
-  var reach = Reach {}
-  facing = plot.entrance.facing
-  for ray in -600..600 {
-    // The odd offset keeps every ray off every corner.
-    slope = (F64(ray) + 0.4142135) / 600.0
-    (dx, dy) = if facing.dx == 0 { (slope, F64(facing.dy)) } else { (F64(facing.dx), slope) }
-    cast(plot, edit reach, plot.entrance.cell, (dx, dy), (0.5 / dx.abs(), 0.5 / dy.abs()), false)
-  }
-
-  reach
-}
-
-// `due` is when the ray next meets an upright line and a level one.
-fn cast(
-  plot: Garden,
-  edit reach: Reach,
-  cell: Cell,
-  speed: (F64, F64),
-  due: (F64, F64),
-  has_bounced: Bool,
-) {
-  if has_bounced { reach.reflected.add(cell) } else { reach.direct.add(cell) }
-  if plot.ground(cell) == :hedge { return }
-
-  (dx, dy) = speed
-  (next, later, mirrored) = if due.0 < due.1 {
-    (cell.next(if dx > 0.0 { :east } else { :west }), (due.0 + 1.0 / dx.abs(), due.1), (-dx, dy))
-  } else {
-    (cell.next(if dy > 0.0 { :south } else { :north }), (due.0, due.1 + 1.0 / dy.abs()), (dx, -dy))
-  }
-
-  cast(plot, edit reach, next, speed, later, has_bounced)
-  if not has_bounced and plot.ground(next) == :pool and plot.ground(cell) != :pool {
-    cast(plot, edit reach, cell, mirrored, later, true)
-  }
-}
-
 test "beams reach exactly the cells that single rays do" (seed: u32) {
   plot = samples.random_garden(seed)
   var reach = Reach {}
   reach.sweep(plot, plot.entrance.cell, plot.entrance.facing)
-  expect reach == reach_by_rays(plot)
+  rays = plain.reach(plot, plot.entrance.cell, plot.entrance.facing)
+  expect reach.direct == rays.direct and reach.reflected == rays.reflected
+}
+
+fn expect_plain_sight(plot: Garden, gardener: Gardener, lit_lamps: Set<Cell>) {
+  sight = Sight(plot, gardener, lit_lamps)
+  view = plain.view(plot, gardener, lit_lamps)
+  expect sight.direct == view.direct
+  expect sight.reflected == view.reflected
+  expect sight.lamplit == plain.lamplight(plot, lit_lamps)
+
+  seen = view.direct.union(view.reflected)
+  expect sight.watched() == seen
+  expect plot.cells().all(cell => sight.sees(cell) == seen.has(cell))
+}
+
+fn cells_of(plot: Garden, ground: garden.Ground) -> List<Cell> {
+  plot.cells().filter(cell => plot.ground(cell) == ground)
+}
+
+test "she sees just what the rays and the light allow, whichever lamps are lit" (seed: u32) {
+  plot = samples.random_garden(seed)
+  lamps = cells_of(plot, :lamp)
+  for count in 0..=lamps.size {
+    expect_plain_sight(plot, plot.entrance, Set.of(lamps[..count]))
+  }
+}
+
+test "she sees just what the rays and the light allow, anywhere on the tour" (
+  level: u8,
+  place: u8,
+  facing: Direction,
+) {
+  plot = tour.levels[level % tour.levels.size].begin(0).garden
+  lawn = cells_of(plot, :lawn)
+  gardener = Gardener { cell: lawn[place % lawn.size], facing }
+  expect_plain_sight(plot, gardener, Set.of(cells_of(plot, :lamp)))
 }
