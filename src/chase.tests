@@ -1,3 +1,4 @@
+import ./plain
 import ./samples
 
 // The choices of the plan's first statue, as sorted (x, y) pairs.
@@ -50,50 +51,11 @@ test "a statue takes a tied route that's unseen, but never a longer one" {
   expect choices_in(["L...>", "l...."], watched: [(1, 0)]) == [(0, 0)]
 }
 
-// A plain version, which searches forward from the statue, and knows a gait by its stride's length.
-fn is_stride(chase: Chase, from: Cell, to: Cell) -> Bool {
-  length = match chase.gait {
-    :prowl => 1
-    :glide => 2
-    :leap => 5
-  }
-
-  from.squared_distance(to) == length
-    and chase.garden.ground(to) == :lawn
-    and to != chase.gardener
-    and not chase.statues.has(to)
-    and not chase.garden.cells().any(cell => {
-      chase.garden.ground(cell) is :hedge | :lamp
-        and cell.squared_distance(from) + cell.squared_distance(to) == 3
-        and length == 5
-    })
-}
-
-fn strides_needed(chase: Chase, from: Cell) -> Int? {
-  var within = Set.of([from]), strides = 0
-  while not within.any(cell => cell.squared_distance(chase.gardener) <= 2) {
-    more = chase.garden.cells()
-      .filter(to => not within.has(to) and within.any(cell => is_stride(chase, cell, to)))
-    if more.is_empty() { return none }
-    within.extend(more)
-    strides += 1
-  }
-
-  strides
-}
-
 test "an unseen statue's choices are all the strides that bring it one stride nearer" (seed: u32) {
   plot = samples.random_garden(seed)
   statues = plot.statues.map(statue => statue.start)
-  for statue in plot.statues {
-    chase = Chase { garden: plot, gait: statue.figure.gait, gardener: plot.entrance.cell, statues }
-    needed = strides_needed(chase, statue.start)
-    nearer = plot.cells().filter(
-      to => is_stride(chase, statue.start, to)
-        and needed is some(strides)
-        and strides_needed(chase, to) == strides - 1
-    )
-    expected: List<Cell> = if nearer.is_empty() { [statue.start] } else { nearer }
-    expect Set.of(chase.choices(statue.start, Set())) == Set.of(expected)
+  for index in 0..statues.size {
+    expect Set.of(choices(plot, statues, index, plot.entrance.cell, Set()))
+      == Set.of(plain.choices(plot, statues, index, plot.entrance.cell, Set()))
   }
 }

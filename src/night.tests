@@ -1,3 +1,4 @@
+import ./plain { World }
 import ./samples
 import ./tour
 
@@ -56,6 +57,31 @@ test "each other's pedestals won't do" {
   var night = night_in(["Lc.^.lC"])
   _ = night.act(:wait)
   expect night.places.map(place => place.x) == [1, 5] and night.outcome() is none
+}
+
+test "of two statues that want one cell, the earlier of lion, cub, dancer and bishop gets it" {
+  // Each plan has one free cell beside her, which both could reach in one stride.
+  (rows, winner) = each(
+    (["lcL#", "#C.#", "###v"], Figure.lion),
+    (["lcC#", "#L.#", "###v"], Figure.lion),
+    (["D~cd", "~C.#", "###v"], Figure.cub),
+    (["DBbd", "~~.#", "###v"], Figure.dancer),
+  )
+
+  var night = night_in(rows)
+  dusk = night.places
+  _ = night.act(:wait)
+  for index, statue in night.garden.statues {
+    expect night.places[index]
+      == if statue.figure == winner { Cell { x: 2, y: 1 } } else { dusk[index] }
+  }
+}
+
+test "a statue can take the cell that an earlier one has just left, but not a later one's" {
+  var night = night_in([each("CL...>", "LC...>"), "#.lc.."])
+  is_lion_ahead = night.places[0].x == 1
+  _ = night.act(:wait)
+  expect night.places.map(place => place.x) == if is_lion_ahead { [2, 1] } else { [0, 2] }
 }
 
 test "nothing is seen to move, the shade is true, and nobody collides" (
@@ -129,6 +155,34 @@ test "all that the map allows could have happened" (seed: u32, actions: [Action;
 
     expect night.chart.arrangements == happened and happened.has(night.places)
   }
+}
+
+fn Night.world(self) -> World {
+  World {
+    plot: @garden,
+    gardener: @gardener,
+    lit_lamps: @lit_lamps,
+    turns_left: @turns_left,
+    places: @places,
+  }
+}
+
+// Takes an action, and expects of it just what the plain rules allow.
+fn Night.act_plainly(edit self, action: Action) {
+  var expected = @world()
+  (effect, takes_a_turn) = expected.move_gardener(action)
+  expect @act(action) == effect and effect.takes_a_turn() == takes_a_turn
+  if takes_a_turn {
+    expect expected.creeps(expected.watched()).has(@places)
+    expected.places = @places
+  }
+
+  expect @world() == expected and @outcome() == expected.outcome()
+}
+
+test "each turn goes as the plain rules say" (seed: u32, actions: [Action; 8]) {
+  var night = Night(samples.random_garden(seed), 1 + seed % 9, seed)
+  for action in actions { night.act_plainly(action) }
 }
 
 // Follows every way that ties could fall. A chart that's told nothing lists them.

@@ -1,7 +1,8 @@
 // A slow, plain version of the rules in NOTES.md, for tests to compare the game with. It has its
 // own numbers and shares no logic with the game, so that one slip can't change both.
-import ./garden { Garden, Gardener }
+import ./garden { Figure, Garden, Gardener }
 import ./grid { Cell, Direction }
+import ./night { Action, Effect, Outcome }
 
 pub data View { direct: Set<Cell> = Set(), reflected: Set<Cell> = Set() }
 
@@ -69,4 +70,147 @@ fn cast(
   if not has_bounced and plot.ground(next) == :pool and plot.ground(cell) != :pool {
     cast(plot, edit reached, cell, mirrored, later, true)
   }
+}
+
+// Where statue number `index` may be after its turn.
+pub fn choices(
+  plot: Garden,
+  places: [Cell],
+  index: Size,
+  gardener: Cell,
+  watched: Set<Cell>,
+) -> List<Cell> {
+  from = places[index]
+  if watched.has(from) { return [from] }
+
+  mover = Mover { plot, figure: plot.statues[index].figure, gardener, places }
+  needed = mover.strides_needed(from) else return [from]
+  open = mover.strides(from).filter(to => {
+    mover.strides_needed(to) == needed - 1
+      and not watched.has(to)
+      and not watched.any(cell => is_under_leap(cell, from, to))
+  })
+
+  if open.is_empty() { [from] } else { open }
+}
+
+data Mover { plot: read Garden, figure: Figure, gardener: Cell, places: [Cell] }
+
+// It knows a gait by its stride's length.
+fn Mover.strides(self, from: Cell) -> List<Cell> {
+  squared_length = match @figure {
+    :lion | :cub => 1
+    :bishop => 2
+    :dancer => 5
+  }
+
+  nearby = cells_round(from)
+  nearby.filter(to => {
+    squared_distance(from, to) == squared_length
+      and @plot.ground(to) == :lawn
+      and to != @gardener
+      and not @places.has(to)
+      and not nearby.any(
+        cell => is_under_leap(cell, from, to) and @plot.ground(cell) is :hedge | :lamp
+      )
+  })
+}
+
+// It searches forward from the statue, where the game searches back from the gardener.
+fn Mover.strides_needed(self, from: Cell) -> Int? {
+  var within = Set.of([from]), latest: List<Cell> = [from], strides = 0
+  while not latest.any(cell => squared_distance(cell, @gardener) <= 2) {
+    latest = Set.of(latest.flat_map(cell => @strides(cell))).difference(within).keys()
+    if latest.is_empty() { return none }
+    within.extend(latest)
+    strides += 1
+  }
+
+  strides
+}
+
+fn is_under_leap(cell: Cell, from: Cell, to: Cell) -> Bool {
+  squared_distance(from, to) == 5 and squared_distance(cell, from) + squared_distance(cell, to) == 3
+}
+
+fn cells_round(middle: Cell) -> List<Cell> {
+  List.filled_by(25, at => Cell { x: middle.x + at % 5 - 2, y: middle.y + at / 5 - 2 })
+}
+
+fn squared_distance(a: Cell, b: Cell) -> Int { (a.x - b.x).pow(2) + (a.y - b.y).pow(2) }
+
+// All that there is to know of a night, at one moment.
+pub data World {
+  plot: Garden,
+  gardener: Gardener,
+  lit_lamps: Set<Cell>,
+  turns_left: Int,
+  places: List<Cell>,
+}
+
+pub fn World.outcome(self) -> Outcome? {
+  var is_won = true
+  for index, statue in @plot.statues {
+    if @places[index] != statue.pedestal { is_won = false }
+  }
+
+  if is_won { :won } else if @turns_left == 0 { :too_late } else { none }
+}
+
+pub fn World.watched(self) -> Set<Cell> {
+  seen = view(@plot, @gardener, @lit_lamps)
+  seen.direct.union(seen.reflected)
+}
+
+// Her half of a turn. Returns what came of it, and whether the statues now get their half.
+pub fn World.move_gardener(edit self, action: Action) -> (Effect, Bool) {
+  if @outcome() is not none { return (:nothing, false) }
+  effect: Effect = match action {
+    :wait => :waited
+    :face(direction) => {
+      if direction == @gardener.facing { return (:nothing, false) }
+      @gardener.facing = direction
+      :turned
+    }
+    :walk(direction) => {
+      to = @gardener.cell.next(direction)
+      if @places.find(to) is some(index) { return (:bumped(@plot.statues[index].figure), false) }
+      match @plot.ground(to) {
+        :hedge | :pool => return (:blocked(@plot.ground(to)), false)
+        :lamp if @lit_lamps.has(to) => {
+          @lit_lamps.retain(lamp => lamp != to)
+          :doused_lamp
+        }
+        :lamp => {
+          @lit_lamps.add(to)
+          :lit_lamp
+        }
+        :lawn => {
+          @gardener.cell = to
+          :walked
+        }
+      }
+    }
+  }
+
+  @turns_left -= 1
+  (effect, true)
+}
+
+// Each arrangement that the statues' half of a turn could leave, however the ties fall.
+pub fn World.creeps(self, watched: Set<Cell>) -> Set<List<Cell>> {
+  var arrangements = Set.of([@places])
+  for figure in [Figure.lion, :cub, :dancer, :bishop] {
+    index = @plot.statues.find_where(statue => statue.figure == figure) else continue
+    var after = Set<List<Cell>>()
+    for places in arrangements {
+      for to in choices(@plot, places, index, @gardener.cell, watched) {
+        after.add(places[..index] + [to] + places[index + 1..])
+      }
+    }
+
+    arrangements = after
+  }
+
+  arrangements
 }
