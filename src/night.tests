@@ -168,7 +168,7 @@ fn Night.world(self) -> World {
 }
 
 // Takes an action, and expects of it just what the plain rules allow.
-fn Night.act_plainly(edit self, action: Action) {
+fn Night.act_plainly(edit self, action: Action) -> Effect {
   var expected = @world()
   (effect, takes_a_turn) = expected.move_gardener(action)
   expect @act(action) == effect and effect.takes_a_turn() == takes_a_turn
@@ -178,11 +178,43 @@ fn Night.act_plainly(edit self, action: Action) {
   }
 
   expect @world() == expected and @outcome() == expected.outcome()
+  effect
 }
 
 test "each turn goes as the plain rules say" (seed: u32, actions: [Action; 8]) {
   var night = Night(samples.random_garden(seed), 1 + seed % 9, seed)
-  for action in actions { night.act_plainly(action) }
+  for action in actions { _ = night.act_plainly(action) }
+}
+
+// Plays a night, and expects her map always to hold just what she could deduce by the plain rules.
+fn Night.play_and_deduce(edit self, actions: [Action]) {
+  var possible: List<World> = [@world()]
+  for action in actions {
+    effect = @act_plainly(action)
+    possible = plain.deduce(possible, action, @world().experience(effect, @world().watched()))
+    expect @chart.arrangements == Set.of(possible.map(world => world.places))
+    for index in 0..@places.size {
+      expect @shade(index) == Set.of(possible.map(world => world.places[index]))
+    }
+  }
+}
+
+test "the map holds just what she could deduce" (seed: u32, actions: [Action; 8]) {
+  var night = Night(samples.random_garden(seed), 1 + seed % 12, seed)
+  night.play_and_deduce(actions)
+}
+
+test "the map holds just what she could deduce, all through the tour" {
+  index = each(0..tour.levels.size)
+  var night = tour.levels[index].begin(u32(each(0..2)))
+  night.play_and_deduce(samples.actions_in(samples.solutions[index]))
+  expect night.outcome() == :won
+}
+
+test "since the night goes on, she knows that they aren't all home" {
+  var night = night_in(["Ll.", "...", "..>"], seed: u32(each(0..8)))
+  night.play_and_deduce([:wait])
+  expect night.shaded() == if night.outcome() == :won { [(1, 0)] } else { [(0, 1)] }
 }
 
 // Follows every way that ties could fall. A chart that's told nothing lists them.

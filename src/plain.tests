@@ -214,3 +214,34 @@ pub fn World.creeps(self, watched: Set<Cell>) -> Set<List<Cell>> {
 
   arrangements
 }
+
+// All that she can tell from taking an action. `seen` has a cell for each statue that's in view.
+pub data Experience { effect: Effect, outcome: Outcome?, seen: List<Cell?> }
+
+pub fn World.experience(self, effect: Effect, watched: Set<Cell>) -> Experience {
+  outcome = @outcome()
+  is_all_shown = outcome is not none
+  seen = @places.map(place => if is_all_shown or watched.has(place) { some(place) } else { none })
+  Experience { effect, outcome, seen }
+}
+
+// What she can deduce, given the worlds that she thought possible and what her action then showed
+// her. It's never told which world is the real one.
+pub fn deduce(possible: [World], action: Action, noticed: Experience) -> List<World> {
+  var fitting = Map<List<Cell>, World>(), known_view: Set<Cell>? = none
+  for before in possible {
+    var world = copy before
+    (effect, takes_a_turn) = world.move_gardener(action)
+    if effect != noticed.effect { continue }
+
+    // The same effect leaves her in the same place, so the slow rays are cast just once.
+    watched = known_view else world.watched()
+    known_view = watched
+    for places in if takes_a_turn { world.creeps(watched) } else { Set.of([world.places]) } {
+      after = World { ..world, places }
+      if after.experience(effect, watched) == noticed { fitting[places] = after }
+    }
+  }
+
+  fitting.values()
+}
