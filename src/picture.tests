@@ -1,5 +1,6 @@
 import ./garden { Garden }
 import ./night { Action }
+import ./plain
 import ./samples
 
 fn drawn(rows: [Str], walk: Str = "", turns: Size = 99, seed: u32 = 0) -> List<Text> {
@@ -31,6 +32,21 @@ test "the map is the same whichever way an unseen statue went" {
   expect rows[0] == "     ░░L?░" and rows[2] == "░░L?░"
 }
 
+test "every cell of a wide shade is marked" {
+  expect drawn(["L....", ".....", ".....", "l..>."], "..")[..6] == [
+    "          ░░L?░",
+    "          ░░░░░",
+    "     ░░L?░",
+    "     ░░░░░",
+    "░░L?░",
+    "░░░░░                 ·",
+  ]
+}
+
+test "a statue that she sees only in a pool stands on reflected ground, and not in shade" {
+  expect drawn(["Ll>~"], each("", ".")) == [` {L}        @► ≈ ≈ ≈`, `  °  ╘═L═╛  ·   ≈ ≈`]
+}
+
 test "a cell lists each statue that could be in it" {
   expect drawn([".L..", "C...", "....", "lc.>"], ".")[2].contains("░LC?░")
 }
@@ -55,4 +71,104 @@ test "a statue's letter is drawn in just the cells of its shade" (seed: u32, wal
       expect marks.has(statue.figure.letter) == night.shade(index).has(cell)
     }
   }
+}
+
+// Each character of a frame, with the color behind it.
+fn spots_of(frame: Frame) -> List<List<(Char, Color)>> {
+  frame.runs().map(runs => {
+    var row = runs.flat_map(run => run.text.char_list().map(mark => (mark, run.style.background)))
+    row.grow_to(frame.columns, (' ', :usual))
+    row
+  })
+}
+
+// Reads each cell of the drawn map, as a player would, with and without its colors.
+fn expect_true_map(night: Night) {
+  var frame = Frame((80, 24))
+  draw(edit frame, night)
+  spots = spots_of(frame)
+  view = plain.view(night.garden, night.gardener, night.lit_lamps)
+  lamplit = plain.lamplight(night.garden, night.lit_lamps)
+  for cell in night.garden.cells() {
+    rows = [0, 1].map(row => copy spots[cell.y * 2 + row][cell.x * 5..][..5])
+    [top, bottom] = rows.map(row => row.map(spot => "{spot.0}").join("")) else panic("two rows")
+    backgrounds = Set.of(rows.flat_map(row => row.map(spot => spot.1)))
+
+    here = List
+      .filled_by(night.garden.statues.size, index => index)
+      .filter(index => night.shade(index).has(cell))
+    is_seen = view.direct.has(cell) or view.reflected.has(cell)
+    is_shaded = not here.is_empty() and not is_seen and night.outcome() is none
+    expect backgrounds.size == 1 and backgrounds.has(shade_style.background) == is_shaded
+    if not is_shaded { expect not top.contains("░") and not bottom.contains("░") }
+
+    // On top is whoever is there, or may be.
+    figures = here.map(index => night.garden.statues[index].figure)
+    if here is [index] and night.shade(index).size == 1 {
+      edge = if is_shaded { "░" } else { " " }
+      expect top == "{edge}{sprite_of(figures[0])}{edge}"
+    } else if not here.is_empty() {
+      letters = figures.map(figure => "{figure.letter}").join("")
+      expect is_shaded and top.replace("░", "") == "{letters}?" and not top.contains(" ")
+    }
+
+    expect top.contains("@") == (cell == night.gardener.cell)
+
+    // Below that is the ground.
+    if night.garden.statues.first_where(statue => statue.pedestal == cell) is some(owner) {
+      expect bottom == "╘═{owner.figure.letter}═╛"
+    } else {
+      expect bottom == match night.garden.ground(cell) {
+        :hedge => " ♣ ♣ "
+        :lamp => "  ┴  "
+        :pool => if is_seen { " ≈ ≈ " } else { " ~ ~ " }
+        :lawn if is_shaded => "░░░░░"
+        :lawn if view.direct.has(cell) => "  ·  "
+        :lawn if is_seen => "  °  "
+        :lawn => if lamplit.has(cell) { "  ,  " } else { "     " }
+      }
+    }
+  }
+}
+
+test "just the unseen cells where a statue could be are shaded" (seed: u32, walk: [Action; 6]) {
+  var night = Night(samples.random_garden(seed), 1 + seed % 12, seed)
+  for action in walk {
+    _ = night.act(action)
+    expect_true_map(night)
+  }
+}
+
+test "shades that spread across a large lawn are drawn in full" {
+  rows = [
+    "LC........",
+    "DB........",
+    "..........",
+    "..........",
+    "..........",
+    "..........",
+    "..........",
+    "..........",
+    "lcdb.....>",
+  ]
+
+  var night = Night(Garden.parse(rows.join("\n")), 99, 0)
+  for _ in 0..8 {
+    _ = night.act(:wait)
+    expect_true_map(night)
+  }
+
+  expect night.shade(3).size == 18
+}
+
+// Play seldom brings more than two shades together, so these are made by hand.
+test "a cell has room for every statue that could be in it" {
+  night = Night(Garden.parse("LCDBlcdb>"), 99, 0)
+  cell = Cell { x: 0, y: 0 }
+  (count, top) = each((1, "░░L?░"), (2, "░LC?░"), (3, "░LCD?"), (4, "LCDB?"))
+  shades =
+    List.filled_by(4, index => Set.of(night.garden.cells()[if index < count { 0 } else { 1 }..]))
+  var tile = ground_tile(night, night.sight(), cell)
+  tile.add_statues(night, shades, cell, is_seen: false)
+  expect tile.frame.text().lines() == [top, "░░░░░"]
 }

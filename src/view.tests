@@ -1,3 +1,5 @@
+import ./garden { Garden }
+import ./plain
 import ./samples
 import ./tour { levels }
 
@@ -19,6 +21,55 @@ test "the sidebar says what she knows of each statue" {
   expect screen_after("d").contains("unseen")
   expect screen_after(" ", level_index: 2).contains("in one of 2 cells")
   expect screen_after("wa", level_index: 5).contains("home, frozen")
+}
+
+test "a statue that she sees only in a pool is frozen" {
+  expect whereabouts(Night(Garden.parse("Ll>~"), 9, 0), 0) == "frozen"
+  expect whereabouts(Night(Garden.parse("Ll>."), 9, 0), 0) == "unseen"
+}
+
+test "the sidebar calls a statue frozen just when she sees it, and home just when she knows it is" (
+  seed: u32,
+  walk: [Action; 6],
+) {
+  var night = Night(samples.random_garden(seed), 99, seed)
+  for action in walk {
+    _ = night.act(action)
+    view = plain.view(night.garden, night.gardener, night.lit_lamps)
+    for index, statue in night.garden.statues {
+      shade = night.shade(index)
+      words = whereabouts(night, index)
+      expect words.contains("frozen")
+        == (shade.has_any(view.direct) or shade.has_any(view.reflected))
+      expect words.contains("unseen") == (shade.size == 1 and not words.contains("frozen"))
+      expect words.contains("home") == (shade.keys() == [statue.pedestal])
+      if shade.size > 1 { expect words == "in one of {shade.size} cells" }
+    }
+  }
+}
+
+test "the screen shows the whole map, and each statue's whereabouts under its name" {
+  index = each(0..levels.size)
+  var app = App(0)
+  app.begin(index)
+  for action in samples.actions_in(samples.solutions[index]) {
+    app.act(action)
+    night = app.night
+    lines = app.type_in("").lines().map(line => "{line}")
+
+    var map = tui.Frame((night.garden.width * 5, night.garden.height * 2))
+    picture.draw(edit map, night)
+    top = lines.find_where(line => line.contains("│")) else panic("the map has a border")
+    for row, marks in map.text().lines() {
+      expect lines[top + row].contains("│{marks.pad_end(map.columns)}│")
+    }
+
+    for at, statue in night.garden.statues {
+      name =
+        lines.find_where(line => line.contains("{statue.figure.title}, ")) else panic("no name")
+      expect lines[name + 1].ends_with("    {whereabouts(night, at)}")
+    }
+  }
 }
 
 test "arrows and hjkl both walk" {
