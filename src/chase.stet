@@ -12,6 +12,26 @@ pub data Chase {
   statues: [Cell],  // where all of them stand
 }
 
+// The rule for one statue's turn. It takes one stride in its own gait, unseen, along a shortest
+// route. It stays where it is only if there's no such stride.
+pub spec fn may_go(
+  garden: Garden,
+  statues: [Cell],
+  index: Int,
+  gardener: Cell,
+  watched: Set<Cell>,
+  to: Cell,
+) -> Bool {
+  if not (0 <= index < statues.size and index < garden.statues.size) { return false }
+  chase = Chase { garden, gait: garden.statues[index].figure.gait, gardener, statues }
+  from = statues[index]
+  if any step: Cell { chase.advances_unseen(from, step, watched) } {
+    chase.advances_unseen(from, to, watched)
+  } else {
+    to == from
+  }
+}
+
 // Where the garden's statue number `index` may be after its turn.
 pub fn choices(
   garden: Garden,
@@ -20,6 +40,10 @@ pub fn choices(
   gardener: Cell,
   watched: Set<Cell>,
 ) -> List<Cell> {
+  claim every to: Cell {
+    result.has(to) == may_go(garden, statues, index, gardener, watched, to)
+  }
+
   gait = garden.statues[index].figure.gait
   Chase { garden, gait, gardener, statues }.choices(statues[index], watched)
 }
@@ -30,7 +54,7 @@ pub fn Chase.choices(self, from: Cell, watched: Set<Cell>) -> List<Cell> {
 
   // It never moves from, over or into a watched cell, and it lands on free lawn.
   claim every to in result {
-    to == from or (@is_free(to) and @goes_unseen(from, to, watched))
+    to == from or (@is_vacant(to) and @goes_unseen(from, to, watched))
   }
 
   // It moves only along a shortest route, and it has to if it can do that unseen.
@@ -105,7 +129,7 @@ fn Chase.spread(self, rim: [Cell], edit reached: Set<Cell>) -> List<Cell> {
 
 fn Chase.new_origins(self, to: Cell, reached: Set<Cell>) -> List<Cell> {
   claim every from: Cell {
-    result.has(from) == (not reached.has(from) and @is_free(from) and @can_stride(from, to))
+    result.has(from) == (not reached.has(from) and @is_vacant(from) and @can_stride(from, to))
   }
 
   @gait.landings(to)
@@ -120,5 +144,7 @@ fn Chase.can_land(self, from: Cell, to: Cell) -> Bool {
 }
 
 fn Chase.is_free(self, cell: Cell) -> Bool {
+  claim result == @is_vacant(cell)
+
   @garden.ground(cell) is :lawn and cell != @gardener and not @statues.has(cell)
 }

@@ -1,6 +1,10 @@
 // What a shortest route is, and why the search finds one.
 part of chase
 
+spec fn Chase.is_vacant(self, cell: Cell) -> Bool {
+  @garden.ground(cell) is :lawn and cell != @gardener and not @statues.has(cell)
+}
+
 spec fn Chase.goes_unseen(self, from: Cell, to: Cell, watched: Set<Cell>) -> Bool {
   not watched.has(from)
     and not watched.has(to)
@@ -8,7 +12,7 @@ spec fn Chase.goes_unseen(self, from: Cell, to: Cell, watched: Set<Cell>) -> Boo
 }
 
 spec fn Chase.can_stride(self, from: Cell, to: Cell) -> Bool {
-  @gait.joins(from, to) and @is_free(to) and every cell: Cell {
+  @gait.joins(from, to) and @is_vacant(to) and every cell: Cell {
     if @gait.crosses(from, to, cell) { @garden.ground(cell) is :lawn | :pool }
   }
 }
@@ -25,10 +29,14 @@ spec fn Chase.begins_shortest_route(self, from: Cell, to: Cell) -> Bool {
   }
 }
 
+spec fn Chase.advances_unseen(self, from: Cell, to: Cell, watched: Set<Cell>) -> Bool {
+  @begins_shortest_route(from, to) and @goes_unseen(from, to, watched)
+}
+
 // `reached` has the free cells within that many strides of her, and `rim` has the farthest of them.
 spec fn Chase.has_searched(self, strides: Int, reached: Set<Cell>, rim: [Cell]) -> Bool {
   (every cell: Cell {
-    reached.has(cell) == (@is_free(cell) and @arrives_within(cell, strides))
+    reached.has(cell) == (@is_vacant(cell) and @arrives_within(cell, strides))
   })
     and (every cell in rim { reached.has(cell) })
     and every cell in reached {
@@ -45,11 +53,11 @@ spec fn Chase.spreads(
 ) -> Bool {
   (every cell: Cell { wider.has(cell) == (reached.has(cell) or added.has(cell)) })
     and (every cell in added {
-      @is_free(cell) and any to in rim { @can_stride(cell, to) }
+      @is_vacant(cell) and any to in rim { @can_stride(cell, to) }
     })
     and every to in rim {
       every cell: Cell {
-        if @is_free(cell) and @can_stride(cell, to) { wider.has(cell) }
+        if @is_vacant(cell) and @can_stride(cell, to) { wider.has(cell) }
       }
     }
 }

@@ -5,6 +5,7 @@ import ./chase { choices }
 import ./garden { Figure, Garden, Gardener, Ground }
 import ./grid { Cell, Direction }
 import ./sight { Sight }
+import ./turn { Turn, one_more_turn }
 
 pub type Action = walk(Direction) | face(Direction) | wait
 pub type Outcome = won | too_late
@@ -85,6 +86,13 @@ pub fn Night.act(edit self, action: Action) -> Effect {
     stand_apart(@garden, @gardener.cell, @places)
   }
 
+  // If she takes a turn, dawn comes one nearer, and each statue has one turn of its own.
+  claim if result.takes_a_turn() {
+    @turns_left == old @turns_left - 1 and @turn(@sight().watched()).leads(old @places, @places)
+  } else {
+    @turns_left == old @turns_left and @places == old @places
+  }
+
   // The end is final.
   claim if (old self).outcome() is not none { identical(self, old self) }
 
@@ -95,8 +103,12 @@ pub fn Night.act(edit self, action: Action) -> Effect {
     :wait => :waited
   }
 
-  if effect.takes_a_turn() { @pass_turn() }
+  if effect.takes_a_turn() { @pass_turn(@sight().watched()) }
   effect
+}
+
+spec fn Night.turn(self, watched: Set<Cell>) -> Turn {
+  Turn { garden: @garden, gardener: @gardener.cell, watched }
 }
 
 spec fn stood_still(watched: Set<Cell>, before: [Cell], after: [Cell]) -> Bool {
@@ -136,16 +148,26 @@ fn Night.switch_lamp(edit self, lamp: Cell) -> Effect {
   :lit_lamp
 }
 
-fn Night.pass_turn(edit self) {
-  watched = @sight().watched()
+fn Night.pass_turn(edit self, watched: Set<Cell>) {
+  claim @turns_left == old @turns_left - 1
+  claim @turn(watched).leads(old @places, @places)
+  claim stood_still(watched, old @places, @places)
+  claim if stand_apart(@garden, @gardener.cell, old @places) {
+    stand_apart(@garden, @gardener.cell, @places)
+  }
+
+  spec rule = @turn(watched)
   @examine(watched)
   for index in 0..@places.size {
+    invariant rule.leads_partway(old @places, @places, index)
     invariant stood_still(watched, old @places, @places)
     invariant if stand_apart(@garden, @gardener.cell, old @places) {
       stand_apart(@garden, @gardener.cell, @places)
     }
 
+    spec between = @places
     @creep(index, watched)
+    proof one_more_turn(rule, old @places, between, @places, index)
   }
 
   @turns_left -= 1

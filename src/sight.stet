@@ -28,7 +28,13 @@ pub fn Sight.new(garden: Garden, gardener: Gardener, lit_lamps: Set<Cell>) -> Si
 
 pub fn Sight.sees(self, cell: Cell) -> Bool { @direct.has(cell) or @reflected.has(cell) }
 
-pub fn Sight.watched(self) -> Set<Cell> { @direct.union(@reflected) }
+pub fn Sight.watched(self) -> Set<Cell> {
+  claim every cell: Cell {
+    result.has(cell) == (@direct.has(cell) or @reflected.has(cell))
+  }
+
+  @direct.union(@reflected)
+}
 
 fn lamplight(garden: Garden, lit_lamps: Set<Cell>) -> Set<Cell> {
   var lit = Set<Cell>()
