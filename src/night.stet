@@ -44,6 +44,8 @@ pub type Night {
 
 // She begins knowing where they all stood at dusk.
 pub fn Night.new(garden: Garden, turns: Size, seed: u32) -> Night {
+  claim result.turns_left == turns
+
   places = garden.statues.map(statue => statue.start)
   Night {
     garden,
@@ -71,6 +73,7 @@ pub fn Night.outcome(self) -> Outcome? {
   claim (result == :won)
     == (@places.size == @garden.statues.size
       and every index in 0..@places.size { @places[index] == @garden.statues[index].pedestal })
+  claim (result == :too_late) == (result != :won and @turns_left == 0)
 
   if @garden.are_all_home(@places) { :won } else if @turns_left == 0 { :too_late } else { none }
 }
@@ -85,6 +88,21 @@ pub fn Night.act(edit self, action: Action) -> Effect {
   claim if stand_apart(@garden, old @gardener.cell, old @places) {
     stand_apart(@garden, @gardener.cell, @places)
   }
+
+  // Whatever she can do takes a turn, and she ends up just where it leaves her.
+  claim result.takes_a_turn() == ((old self).outcome() is none and (old self).is_possible(action))
+  claim @gardener == match action {
+    :walk(direction)
+      if result.takes_a_turn()
+        and @garden.ground((old @gardener).cell.next(direction)) is :lawn => Gardener {
+          ..old @gardener,
+          cell: (old @gardener).cell.next(direction),
+        }
+    :face(facing) if result.takes_a_turn() => Gardener { ..old @gardener, facing }
+    else => old @gardener
+  }
+
+  claim identical(@garden, old @garden)
 
   // If she takes a turn, dawn comes one nearer, and each statue has one turn of its own.
   claim if result.takes_a_turn() {
@@ -105,6 +123,17 @@ pub fn Night.act(edit self, action: Action) -> Effect {
 
   if effect.takes_a_turn() { @pass_turn(@sight().watched()) }
   effect
+}
+
+spec fn Night.is_possible(self, action: Action) -> Bool {
+  match action {
+    :wait => true
+    :face(direction) => direction != @gardener.facing
+    :walk(direction) => {
+      to = @gardener.cell.next(direction)
+      @garden.ground(to) is :lamp or (@garden.ground(to) is :lawn and not @places.has(to))
+    }
+  }
 }
 
 spec fn Night.turn(self, watched: Set<Cell>) -> Turn {
