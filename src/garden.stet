@@ -22,6 +22,7 @@ pub type Garden {
   pub readonly lit_at_dusk: Set<Cell>,
   grounds: Map<Cell, Ground>,
 }
+  claim @has_room_for(@entrance.cell, @statues.map(statue => statue.start))
 
 pub type BadPlan = ragged | unknown_mark(Char) | not_one_gardener | unpaired(Figure)
 
@@ -37,7 +38,11 @@ pub fn Garden.parse(plan: Str) -> Garden {
 
   var marks = Map<Cell, Char>(), grounds = Map<Cell, Ground>()
   for y, row in rows {
+    invariant every cell, noted in marks { grounds.get(cell) == ground_of(noted) }
+
     for x, mark in row {
+      invariant every cell, noted in marks { grounds.get(cell) == ground_of(noted) }
+
       marks[Cell { x, y }] = mark
       grounds[Cell { x, y }] = ground_of(mark) else fail BadPlan.unknown_mark(mark)
     }
@@ -54,6 +59,15 @@ pub fn Garden.parse(plan: Str) -> Garden {
 pub fn Garden.ground(self, cell: Cell) -> Ground { @grounds.get(cell) else :hedge }
 
 pub fn Garden.cells(self) -> List<Cell> { @grounds.keys() }
+
+// Whether the gardener and the statues are all on the lawn, and each in a different cell.
+pub spec fn Garden.has_room_for(self, gardener: Cell, places: [Cell]) -> Bool {
+  @ground(gardener) is :lawn and every index in 0..places.size {
+    @ground(places[index]) is :lawn
+      and places[index] != gardener
+      and every other in 0..places.size { other == index or places[other] != places[index] }
+  }
+}
 
 // Whether these places, in the order of `statues`, put each one on its own pedestal.
 pub fn Garden.are_all_home(self, places: [Cell]) -> Bool {
@@ -80,8 +94,20 @@ table facing_of(mark: Char) -> Direction? {
 }
 
 fn statues_in(marks: Map<Cell, Char>) -> List<Statue> {
+  claim if succeeds {
+    every statue in result { marks.get(statue.start) == statue.figure.letter }
+  }
+
+  claim if succeeds {
+    every later in 0..result.size {
+      every earlier in 0..later { Int(result[earlier].figure) < Int(result[later].figure) }
+    }
+  }
+
   var statues = List<Statue>()
-  for figure in Figure.all {
+  for done, figure in Figure.all {
+    invariant every statue in statues { Int(statue.figure) < done }
+
     match (cells_marked(marks, figure.letter), cells_marked(marks, figure.letter.lower_ascii())) {
       ([], []) => {}
       ([start], [pedestal]) => statues.push(Statue { figure, start, pedestal })

@@ -42,6 +42,9 @@ pub type Night {
   // The truth is always among the arrangements on her map.
   claim @chart.arrangements.has(@places)
 
+  // Everyone is on the lawn, in a cell of their own.
+  claim @places.size == @garden.statues.size and @garden.has_room_for(@gardener.cell, @places)
+
 // She begins knowing where they all stood at dusk.
 pub fn Night.new(garden: Garden, turns: Size, seed: u32) -> Night {
   claim result.turns_left == turns
@@ -83,11 +86,6 @@ pub fn Night.act(edit self, action: Action) -> Effect {
   // No statue moves out of a cell that she now sees, or into one.
   claim stood_still(@sight().direct, old @places, @places)
   claim stood_still(@sight().reflected, old @places, @places)
-
-  // No move makes anyone collide, or leave the lawn.
-  claim if stand_apart(@garden, old @gardener.cell, old @places) {
-    stand_apart(@garden, @gardener.cell, @places)
-  }
 
   // Whatever she can do takes a turn, and she ends up just where it leaves her.
   claim result.takes_a_turn() == ((old self).outcome() is none and (old self).is_possible(action))
@@ -146,14 +144,6 @@ spec fn stood_still(watched: Set<Cell>, before: [Cell], after: [Cell]) -> Bool {
   }
 }
 
-spec fn stand_apart(garden: Garden, gardener: Cell, places: [Cell]) -> Bool {
-  garden.ground(gardener) is :lawn and every index in 0..places.size {
-    garden.ground(places[index]) is :lawn
-      and places[index] != gardener
-      and every other in 0..places.size { other == index or places[other] != places[index] }
-  }
-}
-
 fn Night.face(edit self, direction: Direction) -> Effect {
   if direction == @gardener.facing { return :nothing }
   @gardener.facing = direction
@@ -181,18 +171,12 @@ fn Night.pass_turn(edit self, watched: Set<Cell>) {
   claim @turns_left == old @turns_left - 1
   claim @turn(watched).leads(old @places, @places)
   claim stood_still(watched, old @places, @places)
-  claim if stand_apart(@garden, @gardener.cell, old @places) {
-    stand_apart(@garden, @gardener.cell, @places)
-  }
 
   spec rule = @turn(watched)
   @examine(watched)
   for index in 0..@places.size {
     invariant rule.leads_partway(old @places, @places, index)
     invariant stood_still(watched, old @places, @places)
-    invariant if stand_apart(@garden, @gardener.cell, old @places) {
-      stand_apart(@garden, @gardener.cell, @places)
-    }
 
     spec between = @places
     @creep(index, watched)
@@ -209,9 +193,6 @@ fn Night.examine(edit self, cells: Set<Cell>) { @chart.note_found(cells, found_i
 
 fn Night.creep(edit self, index: Size, watched: Set<Cell>) {
   claim stood_still(watched, old @places, @places)
-  claim if stand_apart(@garden, @gardener.cell, old @places) {
-    stand_apart(@garden, @gardener.cell, @places)
-  }
 
   open = choices(@garden, @places, index, @gardener.cell, watched)
   @places = moved(@places, index, open[@whim.below(open.size)])
