@@ -70,7 +70,14 @@ pub spec fn Garden.has_room_for(self, gardener: Cell, places: [Cell]) -> Bool {
 }
 
 // Whether these places, in the order of `statues`, put each one on its own pedestal.
+pub spec fn Garden.is_solved_by(self, places: [Cell]) -> Bool {
+  places.size == @statues.size
+    and every index in 0..places.size { places[index] == @statues[index].pedestal }
+}
+
 pub fn Garden.are_all_home(self, places: [Cell]) -> Bool {
+  claim result == @is_solved_by(places)
+
   places == @statues.map(statue => statue.pedestal)
 }
 

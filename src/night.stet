@@ -1,11 +1,13 @@
 // One night in a garden, a turn at a time.
+part night_terms
+
 import random
-import ./chart { Chart, found_in, moved }
+import ./chart { Chart, found_in, look_alike, moved }
 import ./chase { choices }
 import ./garden { Figure, Garden, Gardener, Ground }
 import ./grid { Cell, Direction }
 import ./sight { Sight }
-import ./turn { Turn, one_more_turn }
+import ./turn { Turn, one_more_turn, spread_goes_on }
 
 pub type Action = walk(Direction) | face(Direction) | wait
 pub type Outcome = won | too_late
@@ -48,6 +50,7 @@ pub type Night {
 // She begins knowing where they all stood at dusk.
 pub fn Night.new(garden: Garden, turns: Size, seed: u32) -> Night {
   claim result.turns_left == turns
+  claim result.is_all_known()
 
   places = garden.statues.map(statue => statue.start)
   Night {
@@ -68,14 +71,15 @@ pub fn Night.shade(self, index: Size) -> Set<Cell> {
   require index < @places.size
 
   claim result.has(@places[index])
+  claim every cell: Cell {
+    result.has(cell) == any places in @chart.arrangements { places.get(index) == cell }
+  }
 
   @chart.shade(index)
 }
 
 pub fn Night.outcome(self) -> Outcome? {
-  claim (result == :won)
-    == (@places.size == @garden.statues.size
-      and every index in 0..@places.size { @places[index] == @garden.statues[index].pedestal })
+  claim (result == :won) == @garden.is_solved_by(@places)
   claim (result == :too_late) == (result != :won and @turns_left == 0)
 
   if @garden.are_all_home(@places) { :won } else if @turns_left == 0 { :too_late } else { none }
@@ -89,17 +93,8 @@ pub fn Night.act(edit self, action: Action) -> Effect {
 
   // Whatever she can do takes a turn, and she ends up just where it leaves her.
   claim result.takes_a_turn() == ((old self).outcome() is none and (old self).is_possible(action))
-  claim @gardener == match action {
-    :walk(direction)
-      if result.takes_a_turn()
-        and @garden.ground((old @gardener).cell.next(direction)) is :lawn => Gardener {
-          ..old @gardener,
-          cell: (old @gardener).cell.next(direction),
-        }
-    :face(facing) if result.takes_a_turn() => Gardener { ..old @gardener, facing }
-    else => old @gardener
-  }
-
+  claim @gardener
+    == if result.takes_a_turn() { (old self).gardener_after(action) } else { old @gardener }
   claim identical(@garden, old @garden)
 
   // If she takes a turn, dawn comes one nearer, and each statue has one turn of its own.
@@ -109,38 +104,53 @@ pub fn Night.act(edit self, action: Action) -> Effect {
     @turns_left == old @turns_left and @places == old @places
   }
 
+  // Her map then allows just what fits her old map and all that she has felt and seen.
+  claim if @outcome() is none and not result.takes_a_turn() {
+    (old self).feeling_leaves(action, @chart)
+  }
+
+  claim if @outcome() is none and result.takes_a_turn() {
+    watched = @sight().watched()
+    every after: List<Cell> {
+      @chart.arrangements.has(after)
+        == (not @garden.is_solved_by(after) and any before in old @chart.arrangements {
+          (old self).feels_alike(action, before)
+            and look_alike(watched, before, old @places)
+            and @turn(watched).leads(before, after)
+        })
+    }
+  }
+
+  claim if result.takes_a_turn() and @outcome() is not none { @is_all_known() }
+
   // The end is final.
   claim if (old self).outcome() is not none { identical(self, old self) }
 
   if @outcome() is not none { return :nothing }
-  effect: Effect = match action {
-    :walk(direction) => @walk(@gardener.cell.next(direction))
-    :face(direction) => @face(direction)
-    :wait => :waited
+  effect = @move_gardener(action)
+  if not effect.takes_a_turn() { return effect }
+
+  spec felt = @chart.arrangements
+  prove every before in felt {
+    (old @chart).arrangements.has(before) and (old self).feels_alike(action, before)
   }
 
-  if effect.takes_a_turn() { @pass_turn(@sight().watched()) }
+  watched = @sight().watched()
+  @pass_turn(watched)
+  prove identical(watched, @sight().watched())
   effect
 }
 
-spec fn Night.is_possible(self, action: Action) -> Bool {
+fn Night.move_gardener(edit self, action: Action) -> Effect {
+  claim result.takes_a_turn() == (old self).is_possible(action)
+  claim @gardener
+    == if result.takes_a_turn() { (old self).gardener_after(action) } else { old @gardener }
+  claim (old self).feeling_leaves(action, @chart)
+
   match action {
-    :wait => true
-    :face(direction) => direction != @gardener.facing
-    :walk(direction) => {
-      to = @gardener.cell.next(direction)
-      @garden.ground(to) is :lamp or (@garden.ground(to) is :lawn and not @places.has(to))
-    }
-  }
-}
-
-spec fn Night.turn(self, watched: Set<Cell>) -> Turn {
-  Turn { garden: @garden, gardener: @gardener.cell, watched }
-}
-
-spec fn stood_still(watched: Set<Cell>, before: [Cell], after: [Cell]) -> Bool {
-  after.size == before.size and every index in 0..after.size {
-    if watched.has(before[index]) or watched.has(after[index]) { after[index] == before[index] }
+    :walk(direction) => @walk(@gardener.cell.next(direction))
+    :face(direction) => @face(direction)
+    :wait => :waited
   }
 }
 
@@ -171,16 +181,36 @@ fn Night.pass_turn(edit self, watched: Set<Cell>) {
   claim @turns_left == old @turns_left - 1
   claim @turn(watched).leads(old @places, @places)
   claim stood_still(watched, old @places, @places)
+  claim every after: List<Cell> {
+    @chart.arrangements.has(after)
+      == if @outcome() is none {
+        not @garden.is_solved_by(after) and any before in old @chart.arrangements {
+          look_alike(watched, before, old @places) and @turn(watched).leads(before, after)
+        }
+      } else {
+        after == @places
+      }
+  }
 
   spec rule = @turn(watched)
   @examine(watched)
+  spec starts = @chart.arrangements
   for index in 0..@places.size {
     invariant rule.leads_partway(old @places, @places, index)
+    invariant rule.spreads(starts, @chart.arrangements, index)
     invariant stood_still(watched, old @places, @places)
 
     spec between = @places
+    spec reached = @chart.arrangements
     @creep(index, watched)
     proof one_more_turn(rule, old @places, between, @places, index)
+    proof spread_goes_on(rule, starts, reached, @chart.arrangements, index)
+  }
+
+  prove every after: List<Cell> {
+    @chart.arrangements.has(after) == any before in old @chart.arrangements {
+      look_alike(watched, before, old @places) and rule.leads(before, after)
+    }
   }
 
   @turns_left -= 1
@@ -189,7 +219,14 @@ fn Night.pass_turn(edit self, watched: Set<Cell>) {
   if @outcome() is none { @chart.note_not_won(@garden) } else { @chart = Chart(@places) }
 }
 
-fn Night.examine(edit self, cells: Set<Cell>) { @chart.note_found(cells, found_in(cells, @places)) }
+fn Night.examine(edit self, cells: Set<Cell>) {
+  claim every places: List<Cell> {
+    @chart.arrangements.has(places)
+      == ((old @chart).arrangements.has(places) and look_alike(cells, places, @places))
+  }
+
+  @chart.note_found(cells, found_in(cells, @places))
+}
 
 fn Night.creep(edit self, index: Size, watched: Set<Cell>) {
   claim stood_still(watched, old @places, @places)

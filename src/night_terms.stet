@@ -1,0 +1,56 @@
+// The terms in which a night's claims are stated.
+part of night
+
+spec fn Night.is_possible(self, action: Action) -> Bool {
+  match action {
+    :wait => true
+    :face(direction) => direction != @gardener.facing
+    :walk(direction) => {
+      to = @gardener.cell.next(direction)
+      @garden.ground(to) is :lamp or (@garden.ground(to) is :lawn and not @places.has(to))
+    }
+  }
+}
+
+// Where a possible action leaves her. To switch a lamp, she stays where she is.
+spec fn Night.gardener_after(self, action: Action) -> Gardener {
+  match action {
+    :wait => @gardener
+    :face(facing) => Gardener { ..@gardener, facing }
+    :walk(direction) => {
+      to = @gardener.cell.next(direction)
+      if @garden.ground(to) is :lamp { @gardener } else { Gardener { ..@gardener, cell: to } }
+    }
+  }
+}
+
+// Whether she'd bump into the same statue, or none, if they stood in these other places.
+spec fn Night.feels_alike(self, action: Action, others: [Cell]) -> Bool {
+  :walk(direction) = action else return true
+  to = @gardener.cell.next(direction)
+  @garden.ground(to) is not :lawn
+    or (others.size == @places.size
+      and every index in 0..others.size { (others[index] == to) == (@places[index] == to) })
+}
+
+// Whether `after` is her map, less just the arrangements that would have felt different.
+spec fn Night.feeling_leaves(self, action: Action, after: Chart) -> Bool {
+  every others: List<Cell> {
+    after.arrangements.has(others)
+      == (@chart.arrangements.has(others) and @feels_alike(action, others))
+  }
+}
+
+spec fn Night.is_all_known(self) -> Bool {
+  every places in @chart.arrangements { places == @places }
+}
+
+spec fn Night.turn(self, watched: Set<Cell>) -> Turn {
+  Turn { garden: @garden, gardener: @gardener.cell, watched }
+}
+
+spec fn stood_still(watched: Set<Cell>, before: [Cell], after: [Cell]) -> Bool {
+  after.size == before.size and every index in 0..after.size {
+    if watched.has(before[index]) or watched.has(after[index]) { after[index] == before[index] }
+  }
+}
