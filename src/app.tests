@@ -31,3 +31,56 @@ test "undo skips what took no time, and stops at dusk" {
   for _ in 0..each(1, 2) { app.undo() }
   expect app.position() == dusk
 }
+
+test "undo can't go back into an earlier night" {
+  var app = App(0)
+  for _ in 0..2 { app.act(:wait) }
+  app.begin(each(0, 1))
+  dusk = app.position()
+  app.undo()
+  expect app.position() == dusk
+}
+
+// Waits for dawn by the canal, where ties decide which cell the dancer ends in, and returns that.
+fn App.dancer_at_dawn(edit self) -> Cell {
+  while @night.outcome() is none { @act(:wait) }
+  @night.shade(0).keys()[0]
+}
+
+const canal = 3
+
+test "ties fall differently in each new night, and in each sitting" {
+  var app = App(0), in_nights = Set<Cell>(), in_sittings = Set<Cell>()
+  for seed in 0..16 {
+    app.begin(canal)
+    in_nights.add(app.dancer_at_dawn())
+
+    var other = App(u32(seed))
+    other.begin(canal)
+    in_sittings.add(other.dancer_at_dawn())
+  }
+
+  expect in_nights.size > 1 and in_sittings.size > 1
+}
+
+test "undo doesn't change how the ties that she can't see will fall" (seed: u32, undone: u8) {
+  var app = App(seed)
+  app.begin(canal)
+  first = app.dancer_at_dawn()
+  for _ in 0..undone { app.undo() }
+  expect app.dancer_at_dawn() == first
+}
+
+test "a garden is ticked only once it's won, and opening it after the end begins again" {
+  var app = App(0)
+  is_won = each(true, false)
+  walk: Text = if is_won { samples.solutions[0] } else { ".".repeat(levels[0].turns) }
+  for action in samples.actions_in(walk) {
+    expect app.won_levels.is_empty()
+    app.act(action)
+  }
+
+  expect app.night.outcome() == if is_won { :won } else { :too_late }
+  app.open(0)
+  expect app.night.turns_left == levels[0].turns and app.won_levels.has(0) == is_won
+}

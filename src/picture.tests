@@ -56,6 +56,15 @@ test "dawn shows where they really are" {
   expect text.count(`{L}`) == 1 and not text.contains("░")
 }
 
+test "a win shows where they are too" {
+  expect drawn(["Ll.>"], ".") == [`      {L}        @►`, `     ╘═L═╛       ·`]
+}
+
+test "she's drawn facing the way that she looks" {
+  (turn, sprite) = each(("^", "▲@▲"), (">", " @►"), ("v", "▼@▼"), ("<", "◄@ "))
+  expect drawn([">#Ll"], turn)[0].starts_with(" {sprite} ")
+}
+
 test "lamplight shows where she isn't looking" {
   expect drawn(["*.>Ll"])[1].starts_with("  ┴    ,    ·")
 }
@@ -113,6 +122,14 @@ fn expect_true_map(night: Night) {
     }
 
     expect top.contains("@") == (cell == night.gardener.cell)
+    expect top.contains("[*]") == night.lit_lamps.has(cell)
+
+    if night.garden.ground(cell) == :lawn and not is_shaded {
+      is_direct = view.direct.has(cell)
+      expect backgrounds.has(seen_style.background) == is_direct
+      expect backgrounds.has(reflected_style.background) == (is_seen and not is_direct)
+      expect backgrounds.has(lamplit_style.background) == (lamplit.has(cell) and not is_seen)
+    }
 
     // Below that is the ground.
     if night.garden.statues.first_where(statue => statue.pedestal == cell) is some(owner) {

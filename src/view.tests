@@ -78,6 +78,49 @@ test "arrows and hjkl both walk" {
   expect screen_after("l").contains("A hedge is in the way.")
 }
 
+test "each key does what README.md says" {
+  (key, action) = each(
+    ("k", Action.walk(:north)),
+    ("l", Action.walk(:east)),
+    ("j", Action.walk(:south)),
+    ("h", Action.walk(:west)),
+    ("w", Action.face(:north)),
+    ("d", Action.face(:east)),
+    ("s", Action.face(:south)),
+    ("a", Action.face(:west)),
+    (" ", Action.wait),
+    (".", Action.wait),
+  )
+
+  var app = App(0)
+  app.begin(2)  // Here she can walk every way.
+  app.act(action)
+  expect screen_after(key, level_index: 2) == app.type_in("")
+}
+
+test "an arrow that's held with Ctrl isn't a move" {
+  expect screen_after("\x1b[1;5A") == screen_after("")
+}
+
+test "the news says what she bumped into or switched, until she takes it back" {
+  expect screen_after("hhh").contains("Cold stone. The lion is in the way.")
+  expect screen_after("hk", level_index: 5).contains("You light the lamp.")
+  expect screen_after("hkk", level_index: 5).contains("You put out the lamp.")
+  expect screen_after("hku", level_index: 5) == screen_after("h", level_index: 5)
+}
+
+test "the sidebar names each statue's gait" {
+  screen = screen_after("", level_index: 9)
+  for line in ["Lion, straight", "Cub, straight", "Dancer, leaping", "Bishop, diagonal"] {
+    expect screen.contains(line)
+  }
+}
+
+test "enter doesn't go on from a night that was lost" {
+  all_night = " ".repeat(40)
+  expect screen_after("{all_night}\r") == screen_after(all_night)
+}
+
 test "dawn ends the night, and u and r go back" {
   all_night = " ".repeat(40)
   expect screen_after(all_night).contains("Dawn breaks")
