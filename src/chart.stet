@@ -69,12 +69,7 @@ pub fn Chart.creep(edit self, garden: Garden, index: Size, gardener: Cell, watch
             or (turn.moves_one(statues, after, index) and open[..at].has(after[index])))
       }
 
-      next = moved(statues, index, to)
-      prove every after: List<Cell> {
-        (after == next) == (turn.moves_one(statues, after, index) and after[index] == to)
-      }
-
-      reached.put(next)
+      reached.put(moved(statues, index, to))
     }
   }
 

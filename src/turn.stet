@@ -1,4 +1,5 @@
-// The rule for the statues' half of a turn. Only claims use it.
+// The rule for the statues' half of a turn, and why moving them one by one keeps it. Only claims
+// and proofs use this.
 import ./chase { may_go }
 import ./garden { Garden }
 import ./grid { Cell }
@@ -47,9 +48,6 @@ pub proof fn one_more_turn(turn: Turn, before: [Cell], between: [Cell], after: [
   require turn.leads_partway(before, between, index), turn.moves_one(between, after, index)
 
   claim turn.leads_partway(before, after, index + 1)
-
-  prove every earlier in 0..=index { after[..earlier] == between[..earlier] }
-  prove after[..index] + before[index..] == between
 }
 
 proof fn one_turn_fewer(turn: Turn, before: [Cell], after: [Cell], index: Int) {
@@ -57,9 +55,6 @@ proof fn one_turn_fewer(turn: Turn, before: [Cell], after: [Cell], index: Int) {
 
   claim turn.leads_partway(before, after[..index] + before[index..], index)
   claim turn.moves_one(after[..index] + before[index..], after, index)
-
-  spec between = after[..index] + before[index..]
-  prove every earlier in 0..=index { after[..earlier] == between[..earlier] }
 }
 
 pub proof fn spread_goes_on(
