@@ -30,22 +30,33 @@ To win the first garden, press Enter and type `djjlljllkkak`.
 ## What's proved
 
 These hold for any garden, in every turn that finishes. Indexes and overflow are checked at run time.
+The proofs take two things as given, which are only tested: which cells she sees, and how the garden
+is laid out, including each statue's gait and which way the compass points.
 
-- No statue moves out of or into a cell that she sees, directly or in a pool, and a dancer never
-  chooses a leap over one. Working out which cells she sees is only tested.
-- A statue chooses only among strides that begin a shortest route to her side, and it can't choose
-  to stay if it could take one unseen. That each statue gets one stride a turn, in its own gait, is
-  only tested.
-- A statue's shaded cells always include its true cell. Drawing them is only tested.
-- No move puts anyone in a hedge, a pool, a lamp or someone else's cell. That they start apart
-  and on the lawn is only tested.
-- A night is won exactly when every statue is on its own pedestal, and no move changes a night that
-  has ended. Counting the turns until dawn is only tested.
+- No statue moves out of, into or over a cell that she sees, directly or in a pool.
+- In each turn the statues move one after another, in the garden's order. Each takes one unseen
+  stride in its own gait, along a shortest route to her side, and stays only if there's no such
+  stride. That the order is lion, cub, dancer, bishop is only tested.
+- A statue's shaded cells always include its true cell.
+- The shading is exactly what she can deduce. The map starts from the statues' true places, and after
+  each move it keeps just the arrangements that fit her old map, what she felt and saw, and the
+  night's not being won. When the night ends it shows the truth. Drawing it is only tested.
+- From dusk on, everyone stands on the lawn, in a cell of their own.
+- Each move that she can make brings dawn one turn nearer, and leaves her where she asked. One that
+  she can't make takes no time and moves nobody. That a lamp switches is only tested.
+- A night is won exactly when every statue is on its own pedestal, and otherwise lost exactly when
+  no turns are left. No move changes a night that has ended.
 
 ## What's only tested
 
-- Lines of sight and reflections agree with a plain ray caster, in random gardens. The reach of
-  lamps and the lantern is tested by examples.
-- The map shades only what could have happened, and gives away nothing that she couldn't know.
+src/plain.tests has a slow, plain version of the rules, which several of these compare the game with.
+
+- Which cells she sees, by lantern, lamp and pool, agrees with a plain ray caster, in random gardens
+  and in those of the tour.
+- Whole nights go by the plain rules, and the map holds what those let her deduce. That also checks
+  the lamps, the statues' gaits and their order.
+- The drawn map shades just the unseen cells where a statue could be, and the screen shows all of
+  it. The sidebar calls a statue frozen just when she sees it, directly or in a pool.
+- Every way that ties could fall does happen, and they fall anew each night.
 - Every garden can be won however the ties fall, and none by standing still.
-- The keys, the screens, undo, and putting the terminal back.
+- Reading a garden's plan, the keys, the menu, undo, and putting the terminal back.

@@ -1,5 +1,6 @@
-// A slow, plain version of the rules in NOTES.md, for tests to compare the game with. It has its
-// own numbers and shares no logic with the game, so that one slip can't change both.
+// A slow, plain version of the rules in NOTES.md, for tests to compare the game with. It shares
+// only the garden's layout and the compass with the game, so that one slip in a rule can't change
+// both.
 import ./garden { Figure, Garden, Gardener }
 import ./grid { Cell, Direction }
 import ./night { Action, Effect, Outcome }
