@@ -55,6 +55,10 @@ proof fn one_turn_fewer(turn: Turn, before: [Cell], after: [Cell], index: Int) {
 
   claim turn.leads_partway(before, after[..index] + before[index..], index)
   claim turn.moves_one(after[..index] + before[index..], after, index)
+
+  // Taking back this statue's stride changes nothing that the earlier ones found.
+  spec between = after[..index] + before[index..]
+  prove every earlier in 0..=index { after[..earlier] == between[..earlier] }
 }
 
 pub proof fn spread_goes_on(
