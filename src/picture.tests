@@ -23,6 +23,11 @@ test "water that a dancer could leap unseen looks different" {
   expect drawn(["~<Ll"])[0].starts_with("≈ ≈ ≈")
 }
 
+test "an empty pedestal that she's watching looks different, even without color" {
+  expect drawn(["L#>l"])[0].ends_with("@►   ·")
+  expect drawn(["L#<l"])[0].ends_with("◄@")
+}
+
 test "an unseen statue whose place she knows is drawn in shade" {
   expect drawn(["L.l>"], ".") == [`     ░{L}░       @►`, `     ░░░░░╘═L═╛  ·`]
 }
