@@ -161,6 +161,38 @@ test "just the unseen cells where a statue could be are shaded" (seed: u32, walk
   }
 }
 
+// All that decides whether a statue may enter or cross a cell, and whether one could be there.
+data Meaning { ground: garden.Ground, is_seen: Bool, figures: List<Figure> }
+
+// It doesn't say which marks to use, so it holds whatever is drawn on top of what.
+test "without color, cells that matter differently never look alike" (
+  seed: u32,
+  walk: [Action; 6],
+) {
+  var night = Night(samples.random_garden(seed), 99, seed), meanings = Map<Text, Meaning>()
+  for action in walk {
+    _ = night.act(action)
+    if night.outcome() is not none { return }
+
+    var frame = Frame((80, 24))
+    draw(edit frame, night)
+    spots = spots_of(frame)
+    for cell in night.garden.cells() {
+      marks = [0, 1].flat_map(row => spots[cell.y * 2 + row][cell.x * 5..][..5].map(spot => spot.0))
+      ground = night.garden.ground(cell)
+      var figures = List<Figure>()
+      for index, statue in night.garden.statues {
+        if night.shade(index).has(cell) { figures.push(statue.figure) }
+      }
+
+      // No statue enters or crosses a hedge or a lamp, seen or not.
+      is_seen = ground is :lawn | :pool and night.sight().sees(cell)
+      meaning = Meaning { ground, is_seen, figures }
+      expect meanings.get_or_insert("{marks}", meaning) == meaning
+    }
+  }
+}
+
 test "shades that spread across a large lawn are drawn in full" {
   rows = [
     "LC........",
