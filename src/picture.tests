@@ -13,7 +13,7 @@ fn drawn(rows: [Str], walk: Str = "", turns: Size = 99, seed: u32 = 0) -> List<T
 
 test "each thing in a garden has its own marks" {
   expect drawn(["#*!.>.Ll~"]) == [
-    `♣ ♣ ♣-[*]- [ ]        @►       {L}      ≈ ≈ ≈`,
+    `♣ ♣ ♣-[*]- [ ]        @►       {L}   ·  ≈ ≈ ≈`,
     ` ♣ ♣   ┴    ┴    °    ·    ·    ·  ╘═L═╛ ≈ ≈`,
   ]
 }
@@ -49,7 +49,7 @@ test "every cell of a wide shade is marked" {
 }
 
 test "a statue that she sees only in a pool stands on reflected ground, and not in shade" {
-  expect drawn(["Ll>~"], each("", ".")) == [` {L}        @► ≈ ≈ ≈`, `  °  ╘═L═╛  ·   ≈ ≈`]
+  expect drawn(["Ll>~"], each("", ".")) == [` {L}   °    @► ≈ ≈ ≈`, `  °  ╘═L═╛  ·   ≈ ≈`]
 }
 
 test "a cell lists each statue that could be in it" {
@@ -136,19 +136,22 @@ fn expect_true_map(night: Night) {
       expect backgrounds.has(lamplit_style.background) == (lamplit.has(cell) and not is_seen)
     }
 
-    // Below that is the ground.
+    // Below that is the ground, unless a pedestal takes its place.
+    ground = match night.garden.ground(cell) {
+      :hedge => " ♣ ♣ "
+      :lamp => "  ┴  "
+      :pool => if is_seen { " ≈ ≈ " } else { " ~ ~ " }
+      :lawn if is_shaded => "░░░░░"
+      :lawn if view.direct.has(cell) => "  ·  "
+      :lawn if is_seen => "  °  "
+      :lawn => if lamplit.has(cell) { "  ,  " } else { "     " }
+    }
+
     if night.garden.statues.first_where(statue => statue.pedestal == cell) is some(owner) {
       expect bottom == "╘═{owner.figure.letter}═╛"
+      if here.is_empty() and cell != night.gardener.cell { expect top == ground }
     } else {
-      expect bottom == match night.garden.ground(cell) {
-        :hedge => " ♣ ♣ "
-        :lamp => "  ┴  "
-        :pool => if is_seen { " ≈ ≈ " } else { " ~ ~ " }
-        :lawn if is_shaded => "░░░░░"
-        :lawn if view.direct.has(cell) => "  ·  "
-        :lawn if is_seen => "  °  "
-        :lawn => if lamplit.has(cell) { "  ,  " } else { "     " }
-      }
+      expect bottom == ground
     }
   }
 }
