@@ -1,3 +1,4 @@
+import colors { ColorSupport }
 import ./garden { Garden }
 import ./night { Action }
 import ./plain
@@ -228,4 +229,24 @@ test "a cell has room for every statue that could be in it" {
   var tile = ground_tile(night, night.sight(), cell)
   tile.add_statues(night, shades, cell, is_seen: false)
   expect tile.frame.text().lines() == [top, "░░░░░"]
+}
+
+// The marks on the map that such a terminal would draw in the color of their own background.
+fn hidden_marks(night: Night, palette: ColorSupport) -> List<Text> {
+  var frame = Frame((80, 24)), terminal = tui.Pane(80, 24, 0)
+  draw(edit frame, night)
+  _ = terminal.push(frame.runs().map(runs => tui.format_runs(runs, palette)).join("\r\n"))
+  shown = terminal.frame(0)
+  expect shown.text() == frame.text()
+  shown.runs().flat_map(runs => runs.filter_map(run => {
+    if run.style.color == run.style.background and not run.text.is_blank() {
+      run.text
+    } else {
+      none
+    }
+  }))
+}
+
+test "a hedge and a watched pool keep their marks in 16 colors" {
+  expect hidden_marks(Night(Garden.parse(each("#>Ll", "~<Ll")), 99, 0), :ansi16) == []
 }
