@@ -250,3 +250,16 @@ fn hidden_marks(night: Night, palette: ColorSupport) -> List<Text> {
 test "a hedge and a watched pool keep their marks in 16 colors" {
   expect hidden_marks(Night(Garden.parse(each("#>Ll", "~<Ll")), 99, 0), :ansi16) == []
 }
+
+test "no mark on the map vanishes, however many colors the terminal has" (
+  seed: u32,
+  walk: [Action; 6],
+) {
+  var night = Night(samples.random_garden(seed), 1 + seed % 12, seed)
+  for action in walk {
+    _ = night.act(action)
+    for palette in [ColorSupport.ansi16, :ansi256, :true_color] {
+      expect hidden_marks(night, palette) == []
+    }
+  }
+}
