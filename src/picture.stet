@@ -9,13 +9,16 @@ import ./sight { Sight }
 pub const cell_columns = 5
 pub const cell_rows = 2
 
+// A terminal with 16 colors rounds these off, so a mark needs more than a lighter shade of its
+// background.
 pub const hedge_green = Color.numbered(28)
 pub const lamp_yellow = Color.numbered(226)
 pub const seen_style = Style { color: :numbered(179), background: :numbered(94) }
 pub const reflected_style = Style { color: :numbered(117), background: :numbered(24) }
 pub const lamplit_style = Style { color: :numbered(143), background: :numbered(238) }
 pub const shade_style = Style { color: :numbered(97), background: :numbered(53) }
-const watched_water = Style { color: :numbered(153), background: :numbered(26) }
+const hedge_style = Style { color: :numbered(64), background: :numbered(22) }
+const watched_water = Style { color: :numbered(159), background: :numbered(26) }
 const dark_water = Style { color: :numbered(26), background: :numbered(17) }
 
 pub table color_of(figure: Figure) -> Color {
@@ -74,7 +77,7 @@ fn Tile.stamp(edit self, row: Int, text: Str, color: Color) {
 
 fn ground_tile(night: Night, sight: Sight, cell: Cell) -> Tile {
   match night.garden.ground(cell) {
-    :hedge => Tile("♣ ♣ ♣", " ♣ ♣ ", Style { color: hedge_green, background: :numbered(22) })
+    :hedge => Tile("♣ ♣ ♣", " ♣ ♣ ", hedge_style)
     :pool if sight.sees(cell) => Tile("≈ ≈ ≈", " ≈ ≈ ", watched_water)
     :pool => Tile("~ ~ ~", " ~ ~ ", dark_water)
     :lawn => lawn_tile(night, sight, cell)
