@@ -19,6 +19,23 @@ test "q quits, and the terminal is put back" {
   expect Stdout.out.contains("Dawn")
 }
 
+// It waits for dawn by the canal, where ties decide which cell the dancer ends in.
+test "ties fall differently each time the program is run" {
+  run_as_written()
+  var sittings = Set<Text>()
+  for _ in 0..16 {
+    start = Stdout.out.size
+    Stdin.after(1s, "\x1b[B\x1b[B\x1b[B\r{" ".repeat(30)}")
+    Stdin.after(2s, "q")
+    expect main() == 0
+    drawn = Stdout.out[start..].utf8_lossy()
+    expect drawn.contains("Dawn breaks")
+    sittings.add(drawn)
+  }
+
+  expect sittings.size > 1
+}
+
 test "Ctrl-C isn't a success" {
   run_as_written()
   Stdin.after(1s, "\x03")

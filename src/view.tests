@@ -116,6 +116,26 @@ test "the sidebar names each statue's gait" {
   }
 }
 
+test "the key shows each mark in the colors that it has on the map" {
+  var app = App(0), session = ui.Session.new((80, 24))
+  app.begin(9)  // At dusk, this garden has every kind of ground.
+  screen = session.render((edit provider) => with ui.View = edit provider { show(edit app) })
+  var map = tui.Frame((80, 24))
+  picture.draw(edit map, app.night)
+
+  (mark, meaning) = each(
+    ("·", "in sight"),
+    ("°", "seen in a pool"),
+    (",", "lit but unseen"),
+    ("░", "could be here"),
+  )
+
+  line = screen.text().lines().find_where(text => text.ends_with(meaning)) else panic("no key")
+  in_key = screen.runs()[line].last_where(run => run.text.contains(mark))?.style
+  on_map = map.runs().flat_map(runs => runs.filter(run => run.text.contains(mark)))
+  expect not on_map.is_empty() and on_map.all(run => in_key == run.style)
+}
+
 test "enter doesn't go on from a night that was lost" {
   all_night = " ".repeat(40)
   expect screen_after("{all_night}\r") == screen_after(all_night)
