@@ -52,6 +52,11 @@ pub fn Night.new(garden: Garden, turns: Size, seed: u32) -> Night {
   claim result.turns_left == turns
   claim result.is_all_known()
 
+  // Everyone starts where the garden says, and so do the lamps.
+  claim identical(result.garden, garden) and result.gardener == garden.entrance
+  claim every index in 0..result.places.size { result.places[index] == garden.statues[index].start }
+  claim every cell: Cell { result.lit_lamps.has(cell) == garden.lit_at_dusk.has(cell) }
+
   places = garden.statues.map(statue => statue.start)
   Night {
     garden,
@@ -96,6 +101,12 @@ pub fn Night.act(edit self, action: Action) -> Effect {
   claim @gardener
     == if result.takes_a_turn() { (old self).gardener_after(action) } else { old @gardener }
   claim identical(@garden, old @garden)
+
+  // A lamp is switched just when she walks into it.
+  claim if (old self).outcome() is none { (old self).switching_leaves(action, @lit_lamps) }
+
+  // Her map counts on her being told truly which statue she bumped into.
+  claim if (old self).outcome() is none { (old self).names_bump(action, result) }
 
   // If she takes a turn, dawn comes one nearer, and each statue has one turn of its own.
   claim if result.takes_a_turn() {
@@ -146,6 +157,8 @@ fn Night.move_gardener(edit self, action: Action) -> Effect {
   claim @gardener
     == if result.takes_a_turn() { (old self).gardener_after(action) } else { old @gardener }
   claim (old self).feeling_leaves(action, @chart)
+  claim (old self).switching_leaves(action, @lit_lamps)
+  claim (old self).names_bump(action, result)
 
   match action {
     :walk(direction) => @walk(@gardener.cell.next(direction))

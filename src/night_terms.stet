@@ -24,6 +24,27 @@ spec fn Night.gardener_after(self, action: Action) -> Gardener {
   }
 }
 
+spec fn Night.walks_into(self, action: Action, cell: Cell) -> Bool {
+  action is :walk(direction) and cell == @gardener.cell.next(direction)
+}
+
+// Whether `after` has the lamps that are lit now, but with any that she walks into switched.
+spec fn Night.switching_leaves(self, action: Action, after: Set<Cell>) -> Bool {
+  every cell: Cell {
+    is_switched = @walks_into(action, cell) and @garden.ground(cell) is :lamp
+    after.has(cell) == (@lit_lamps.has(cell) != is_switched)
+  }
+}
+
+// Whether the effect names a figure just when she walks into that statue.
+spec fn Night.names_bump(self, action: Action, effect: Effect) -> Bool {
+  every figure: Figure {
+    (effect == :bumped(figure)) == any index in 0..@places.size {
+      @walks_into(action, @places[index]) and @garden.statues.get(index)?.figure == figure
+    }
+  }
+}
+
 // Whether she'd bump into the same statue, or none, if they stood in these other places.
 spec fn Night.feels_alike(self, action: Action, others: [Cell]) -> Bool {
   :walk(direction) = action else return true
