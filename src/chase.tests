@@ -31,6 +31,11 @@ test "a bishop steps diagonally, even between two hedges" {
   expect choices_in(["B#..>", "#...b"]) == [(1, 1)]
 }
 
+// This is an open question in NOTES.md.
+test "a bishop passes over no cell, so he slips between two that she's watching" {
+  expect choices_in(["B...>", "....b"], watched: [(1, 0), (0, 1)]) == [(1, 1)]
+}
+
 test "a dancer leaps water and statues, but not hedges or lamps" {
   expect choices_in(["D~.>", "d~.."]) == [(2, 1)]
   expect choices_in(["DB.>", "db.."]) == [(2, 1)]
