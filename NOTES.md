@@ -1,6 +1,10 @@
 # Notes
 
 ## Open questions about the spec
+- **Is part of a bishop visible as he passes the corner of a watched cell?** Taken as no: only his
+  two ends count, so he can even slip between two watched cells. In garden 10, the last key of
+  `jalhkhkwhhkhhjjdj` shows that in some nights. Forbidding just that leaves every garden's solution
+  working. Forbidding him to pass even one watched cell means that garden 9 needs a new one.
 - **Does a statue stay once it's on its pedestal?** Taken as no. It follows her whenever it's
   unseen, so all of them have to be home at the same moment. That wins at once, without waiting
   for dawn.
@@ -8,6 +12,9 @@
   shortest route begins with a stride into or over a watched cell, it waits. It takes no detour.
 - **What does a pool reflect?** Her gaze bounces once off the water's edge, as off a mirror, so a
   pool shows what's behind her or round a hedge. A real pool would show only what lies beyond it.
+- **Should the game ask before it throws a night away?** Taken as no. `r`, `q` and opening another
+  garden each do so at once, and undo can't bring it back. `q` is next to `w` and `a`, and loses the
+  menu's ticks too.
 
 ## Rules that must always hold
 1. A statue never moves while I can see any part of it, directly or in a pool.
@@ -33,6 +40,9 @@
 - Anyone may walk over any pedestal.
 - She knows where the statues stood at dusk, and is shown where they are when the night ends.
 - Walking, turning, waiting and switching a lamp each take a turn. Bumping into something takes
-  none, and tells her which statue it was.
-- Ties fall at random in each new night. After an undo, the same move has the same result.
+  none, and tells her which statue it was. Turning the way that she already faces does nothing.
+- Ties fall at random in each new night. After an undo, the same move has the same result, but the
+  map forgets what that move showed her.
+- From the menu, Enter goes back to the night that's under way. If it has ended, a new one begins.
+- The map can be read in 16 colors or none. An empty pedestal has its cell's mark above it.
 - Every garden is open from the start. The menu's ticks last until the program ends.

@@ -33,7 +33,8 @@ These hold for any garden, in every turn that finishes. Indexes and overflow are
 The proofs take two things as given, which are only tested: which cells she sees, and how the garden
 is laid out, including each statue's gait and which way the compass points.
 
-- No statue moves out of, into or over a cell that she sees, directly or in a pool.
+- No statue moves out of, into or over a cell that she sees, directly or in a pool. A bishop
+  passes over no cell, so he can slip by the corner of one that she sees.
 - In each turn the statues move one after another, in the garden's order. Each takes one unseen
   stride in its own gait, along a shortest route to her side, and stays only if there's no such
   stride. That the order is lion, cub, dancer, bishop is only tested.
@@ -43,7 +44,9 @@ is laid out, including each statue's gait and which way the compass points.
   night's not being won. When the night ends it shows the truth. Drawing it is only tested.
 - From dusk on, everyone stands on the lawn, in a cell of their own.
 - Each move that she can make brings dawn one turn nearer, and leaves her where she asked. One that
-  she can't make takes no time and moves nobody. That a lamp switches is only tested.
+  she can't make takes no time and moves nobody.
+- She, the statues and the lamps start as the garden says. A lamp switches just when she walks into
+  it, and a bump names the statue that's really there.
 - A night is won exactly when every statue is on its own pedestal, and otherwise lost exactly when
   no turns are left. No move changes a night that has ended.
 
@@ -54,9 +57,11 @@ src/plain.tests has a slow, plain version of the rules, which several of these c
 - Which cells she sees, by lantern, lamp and pool, agrees with a plain ray caster, in random gardens
   and in those of the tour.
 - Whole nights go by the plain rules, and the map holds what those let her deduce. That also checks
-  the lamps, the statues' gaits and their order.
+  the statues' gaits and their order.
 - The drawn map shades just the unseen cells where a statue could be, and the screen shows all of
   it. The sidebar calls a statue frozen just when she sees it, directly or in a pool.
-- Every way that ties could fall does happen, and they fall anew each night.
+- Without color, the map still shows which lawn, water and pedestals she sees. In 16 colors, none of
+  its marks vanishes.
+- Every way that ties could fall does happen, and they fall anew each night and in each run.
 - Every garden can be won however the ties fall, and none by standing still.
 - Reading a garden's plan, the keys, the menu, undo, and putting the terminal back.
