@@ -5,16 +5,6 @@
   two ends count, so he can even slip between two watched cells. In garden 10, the last key of
   `jalhkhkwhhkhhjjdj` shows that in some nights. Forbidding just that leaves every garden's solution
   working. Forbidding him to pass even one watched cell means that garden 9 needs a new one.
-- **Does a statue stay once it's on its pedestal?** Taken as no. It follows her whenever it's
-  unseen, so all of them have to be home at the same moment. That wins at once, without waiting
-  for dawn.
-- **May an unseen statue step into view?** Taken as no, since it would be seen moving. If every
-  shortest route begins with a stride into or over a watched cell, it waits. It takes no detour.
-- **What does a pool reflect?** Her gaze bounces once off the water's edge, as off a mirror, so a
-  pool shows what's behind her or round a hedge. A real pool would show only what lies beyond it.
-- **Should the game ask before it throws a night away?** Taken as no. `r`, `q` and opening another
-  garden each do so at once, and undo can't bring it back. `q` is next to `w` and `a`, and loses the
-  menu's ticks too.
 
 ## Rules that must always hold
 1. A statue never moves while I can see any part of it, directly or in a pool.
@@ -24,15 +14,23 @@
 5. Nobody ever stands in a hedge, a pool or a lamp, or in someone else's cell.
 6. I win exactly when every statue is on its own pedestal, by dawn.
 7. Every garden can be won before dawn, without luck.
+8. While the map is on my screen, no one slipped key, short of Ctrl-C, costs me a night that's
+   under way.
 
 ## Other rules that a player would notice
 - Her gaze is a quarter circle. A cell is seen if any sliver of it is, and statues hide nothing.
 - Her lantern reaches three cells and a lamp two, to the nearest whole cell. Hedges stop light too.
+- Her gaze bounces once off the water's edge, as off a mirror, so a pool shows what's behind her or
+  round a hedge.
 - A pool in her line of sight, and all that it shows, needs no light. A reflection isn't reflected.
 - What she sees after her move decides who is frozen, so a statue moves in the turn that she looks
   away.
 - The statues move in order: lion, cub, dancer, bishop. Each routes around the others, and stops in
   any of the eight cells beside her. One that has no route stays still.
+- A statue waits rather than step into view. If her gaze bars the first stride of every shortest
+  route, it takes no detour.
+- A statue doesn't lock onto its pedestal, so all of them have to be home at the same moment. That
+  wins at once, without waiting for dawn.
 - A dancer leaps over the two cells that touch both ends of her leap. She clears pools and statues,
   but not hedges or lamps.
 - A bishop can slip between two things that touch at a corner. The gardener can't see between two
@@ -44,5 +42,12 @@
 - Ties fall at random in each new night. After an undo, the same move has the same result, but the
   map forgets what that move showed her.
 - From the menu, Enter goes back to the night that's under way. If it has ended, a new one begins.
+  Opening another garden doesn't ask first. A night begun by Enter has nothing before it to undo.
+- In a garden, `q` asks first, with the map still shown. `y` quits, and any other key, even `q`, only
+  dismisses the question. In the menu, or when the terminal is too small, `q` quits at once. Ctrl-C
+  always does.
+- `r` restarts at once, with fresh ties. Undoing at the new night's dusk brings back the old night
+  exactly as it stood, even an ended one, and further undos go on back through it. An `r` at dusk
+  adds no step to undo.
 - The map can be read in 16 colors or none. An empty pedestal has its cell's mark above it.
 - Every garden is open from the start. The menu's ticks last until the program ends.
