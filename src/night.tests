@@ -124,6 +124,44 @@ test "she learns by backing into a shaded cell, whether or not the statue is the
   expect night.chart.shade(0).keys() == night.places
 }
 
+// The night after this walk from dusk, in the garden that the menu gives this number.
+fn night_after(garden_number: Int, walk: Str, seed: u32) -> Night {
+  var night = tour.levels[garden_number - 1].begin(seed)
+  for action in samples.actions_in(walk) { _ = night.act(action) }
+  night
+}
+
+// The bishop comes last in a garden's order.
+fn Night.bishop(self) -> Cell { @places[@places.size - 1] }
+
+test "a bishop doesn't cut the corner of a cell that she sees, until she looks away" (seed: u32) {
+  var night = night_after(10, "ne>", seed)
+  expect night.sight().sees(Cell { x: 8, y: 5 })
+  expect night.bishop() == Cell { x: 8, y: 6 } and not night.sight().sees(night.bishop())
+  _ = night.act(:face(:north))
+  expect night.bishop() == Cell { x: 7, y: 5 }
+}
+
+test "a bishop waits if her gaze bars every shortest route" (seed: u32) {
+  expect night_after(5, "w", seed).bishop() == Cell { x: 1, y: 4 }
+  night = night_after(5, "ww", seed)
+  expect night.sight().sees(Cell { x: 1, y: 3 })
+  expect night.bishop() == Cell { x: 1, y: 4 }
+}
+
+test "a bishop's shade doesn't spread past the corner of a cell that she sees" (seed: u32) {
+  expect night_after(5, "nwwswvn", seed).shade(1)
+    == Set.of([Cell { x: 0, y: 3 }, Cell { x: 1, y: 2 }])
+}
+
+test "a bishop does cut the corner of a hedge that she sees" (seed: u32) {
+  var night = night_after(3, "nnneww", seed)
+  expect night.bishop() == Cell { x: 6, y: 1 }
+  _ = night.act(:face(:south))
+  expect night.sight().sees(Cell { x: 7, y: 1 })
+  expect night.bishop() == Cell { x: 7, y: 0 }
+}
+
 // All that she can tell from taking an action.
 fn Night.experience(edit self, action: Action) -> (Effect, Outcome?, List<(Int, Cell)>) {
   effect = @act(action)
