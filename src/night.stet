@@ -96,6 +96,9 @@ pub fn Night.act(edit self, action: Action) -> Effect {
   claim stood_still(@sight().direct, old @places, @places)
   claim stood_still(@sight().reflected, old @places, @places)
 
+  // Nor does any part of one show on its way.
+  claim passed_unseen(@garden, @sight().watched(), old @places, @places)
+
   // Whatever she can do takes a turn, and she ends up just where it leaves her.
   claim result.takes_a_turn() == ((old self).outcome() is none and (old self).is_possible(action))
   claim @gardener

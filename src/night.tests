@@ -103,6 +103,28 @@ test "nothing is seen to move, the shade is true, and nobody collides" (
   }
 }
 
+// The cells under the corners of a statue that's halfway through a stride.
+fn cells_halfway(from: Cell, to: Cell) -> List<Cell> {
+  [(0, 0), (0, 1), (1, 0), (1, 1)].map(((east, south)) => {
+    Cell { x: (from.x + to.x + east) / 2, y: (from.y + to.y + south) / 2 }
+  })
+}
+
+test "no part of a statue shows halfway through its stride" (seed: u32, actions: [Action; 12]) {
+  var night = Night(samples.random_garden(seed), 40, seed)
+  for action in actions {
+    before = night.places
+    _ = night.act(action)
+    sight = night.sight()
+    for index, place in night.places {
+      if place == before[index] { continue }
+      for cell in cells_halfway(before[index], place) {
+        expect not sight.sees(cell) or night.garden.ground(cell) == :hedge
+      }
+    }
+  }
+}
+
 fn Night.shaded(self) -> List<(Int, Int)> { @chart.shade(0).map(cell => (cell.x, cell.y)).sorted() }
 
 test "the shade spreads where routes tie, and a look shrinks it" {

@@ -75,3 +75,16 @@ spec fn stood_still(watched: Set<Cell>, before: [Cell], after: [Cell]) -> Bool {
     if watched.has(before[index]) or watched.has(after[index]) { after[index] == before[index] }
   }
 }
+
+// Whether each statue that moved was out of her sight halfway, whatever its gait. It's as wide as a
+// cell, and a hedge hides the part of it that's there.
+spec fn passed_unseen(garden: Garden, watched: Set<Cell>, before: [Cell], after: [Cell]) -> Bool {
+  after.size == before.size and every index in 0..after.size {
+    (from, to) = (before[index], after[index])
+    to == from or every cell in watched {
+      garden.ground(cell) is :hedge
+        or (from.x + to.x - 2 * cell.x).abs() >= 2
+        or (from.y + to.y - 2 * cell.y).abs() >= 2
+    }
+  }
+}
