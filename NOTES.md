@@ -1,13 +1,11 @@
 # Notes
 
 ## Open questions about the spec
-- **Is part of a bishop visible as he passes the corner of a watched cell?** Taken as no: only his
-  two ends count, so he can even slip between two watched cells. In garden 10, the last key of
-  `jalhkhkwhhkhhjjdj` shows that in some nights. Forbidding just that leaves every garden's solution
-  working. Forbidding him to pass even one watched cell means that garden 9 needs a new one.
+None.
 
 ## Rules that must always hold
-1. A statue never moves while I can see any part of it, directly or in a pool.
+1. A statue never moves while I can see any part of it, directly or in a pool. So a bishop never
+   brushes a lawn, pool or lamp that I see.
 2. A statue that I can't see comes toward me by a shortest route that its gait allows.
 3. The shading on my map always includes the cell where the statue really is.
 4. The map shades only cells where the statue could be, and tells me nothing that I couldn't know.
@@ -33,6 +31,8 @@
   wins at once, without waiting for dawn.
 - A dancer leaps over the two cells that touch both ends of her leap. She clears pools and statues,
   but not hedges or lamps.
+- A bishop's stride brushes the two cells that share a side with both of its ends. He can't take it
+  if she sees either, unless that's a hedge or lies outside the garden.
 - A bishop can slip between two things that touch at a corner. The gardener can't see between two
   such hedges.
 - Anyone may walk over any pedestal.

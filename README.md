@@ -33,8 +33,8 @@ These hold for any garden, in every turn that finishes. Indexes and overflow are
 The proofs take two things as given, which are only tested: which cells she sees, and how the garden
 is laid out, including each statue's gait and which way the compass points.
 
-- No statue moves out of, into or over a cell that she sees, directly or in a pool. A bishop
-  passes over no cell, so he can slip by the corner of one that she sees.
+- No statue moves out of, into or over a cell that she sees, directly or in a pool. A bishop never
+  brushes a lawn, pool or lamp that she sees.
 - In each turn the statues move one after another, in the garden's order. Each takes one unseen
   stride in its own gait, along a shortest route to her side, and stays only if there's no such
   stride. That the order is lion, cub, dancer, bishop is only tested.

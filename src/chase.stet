@@ -52,7 +52,7 @@ pub fn choices(
 pub fn Chase.choices(self, from: Cell, watched: Set<Cell>) -> List<Cell> {
   claim not result.is_empty()
 
-  // It never moves from, over or into a watched cell, and it lands on free lawn.
+  // No part of it is seen to move, and it lands on free lawn.
   claim every to in result {
     to == from or (@is_vacant(to) and @goes_unseen(from, to, watched))
   }
@@ -66,11 +66,19 @@ pub fn Chase.choices(self, from: Cell, watched: Set<Cell>) -> List<Cell> {
   }
 
   if watched.has(from) { return [from] }
-  unseen = @first_strides(from).filter(to => {
-    not watched.has(to) and not @gait.passes_over(from, to).any(cell => watched.has(cell))
-  })
-
+  unseen = @first_strides(from).filter(to => not @comes_into_view(from, to, watched))
   if unseen.is_empty() { [from] } else { unseen }
+}
+
+// A hedge hides a bishop who brushes it, even if she sees the hedge.
+fn Chase.comes_into_view(self, from: Cell, to: Cell, watched: Set<Cell>) -> Bool {
+  claim if @gait.joins(from, to) and not watched.has(from) {
+    result == not @goes_unseen(from, to, watched)
+  }
+
+  watched.has(to)
+    or @gait.passes_over(from, to).any(cell => watched.has(cell))
+    or @gait.corners_cut(from, to).any(cell => watched.has(cell) and @garden.ground(cell) != :hedge)
 }
 
 // The first cell of each shortest route to her side. It's empty if the statue is already there, or

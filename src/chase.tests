@@ -31,9 +31,30 @@ test "a bishop steps diagonally, even between two hedges" {
   expect choices_in(["B#..>", "#...b"]) == [(1, 1)]
 }
 
-// This is an open question in NOTES.md.
-test "a bishop passes over no cell, so he slips between two that she's watching" {
-  expect choices_in(["B...>", "....b"], watched: [(1, 0), (0, 1)]) == [(1, 1)]
+test "a bishop slips between lamps, pools and statues that she doesn't see" {
+  mark = each("!", "*", "~")
+  expect choices_in(["B{mark}..>", "{mark}...b"]) == [(1, 1)]
+
+  plot = Garden.parse("BL..>\nC.lcb")
+  statues = plot.statues.map(statue => statue.start)
+  expect choices(plot, statues, 2, plot.entrance.cell, Set()) == [Cell { x: 1, y: 1 }]
+}
+
+test "a bishop doesn't brush a watched lawn, pool or lamp, on either side" {
+  mark = each(".", "~", "!", "*")
+  (top, bottom) = ("B{mark}..>", "{mark}...b")
+  expect choices_in([top, bottom], watched: [each((1, 0), (0, 1))]) == [(0, 0)]
+  expect choices_in([top, bottom], watched: [(1, 0), (0, 1)]) == [(0, 0)]
+}
+
+test "watched hedges hide a bishop who brushes them" {
+  expect choices_in(["B#..>", "#...b"], watched: [(1, 0), (0, 1)]) == [(1, 1)]
+}
+
+test "a bishop takes a tied route that brushes nothing watched, but never a longer one" {
+  rows = [".....", ".B..>", "b...."]
+  expect choices_in(rows, watched: [(1, 0)]) == [(2, 2)]
+  expect choices_in(rows, watched: [(2, 1)]) == [(1, 1)]
 }
 
 test "a dancer leaps water and statues, but not hedges or lamps" {

@@ -8,7 +8,10 @@ spec fn Chase.is_vacant(self, cell: Cell) -> Bool {
 spec fn Chase.goes_unseen(self, from: Cell, to: Cell, watched: Set<Cell>) -> Bool {
   not watched.has(from)
     and not watched.has(to)
-    and every cell in watched { not @gait.crosses(from, to, cell) }
+    and (every cell in watched { not @gait.crosses(from, to, cell) })
+    and every cell in watched {
+      if @gait.brushes(from, to, cell) { @garden.ground(cell) is :hedge }
+    }
 }
 
 spec fn Chase.can_stride(self, from: Cell, to: Cell) -> Bool {

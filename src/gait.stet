@@ -24,6 +24,11 @@ pub spec fn Gait.crosses(self, from: Cell, to: Cell, cell: Cell) -> Bool {
   self is :leap and cell.touches(from) and cell.touches(to)
 }
 
+// A glide brushes the two cells that share a side with both of its ends.
+pub spec fn Gait.brushes(self, from: Cell, to: Cell, cell: Cell) -> Bool {
+  self is :glide and cell.shares_a_side(from) and cell.shares_a_side(to)
+}
+
 // Where one stride could end, on an empty lawn.
 pub fn Gait.landings(self, from: Cell) -> List<Cell> {
   claim every to: Cell { result.has(to) == @joins(from, to) }
@@ -51,4 +56,14 @@ pub fn Gait.passes_over(self, from: Cell, to: Cell) -> List<Cell> {
     y = (from.y + to.y) / 2
     [Cell { x: from.x, y }, Cell { x: to.x, y }]
   }
+}
+
+// The cells whose corners a stride cuts. Nothing in them is in its way.
+pub fn Gait.corners_cut(self, from: Cell, to: Cell) -> List<Cell> {
+  claim if @joins(from, to) {
+    every cell: Cell { result.has(cell) == @brushes(from, to, cell) }
+  }
+
+  if self is not :glide { return [] }
+  [Cell { x: to.x, y: from.y }, Cell { x: from.x, y: to.y }]
 }

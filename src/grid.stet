@@ -39,6 +39,10 @@ pub spec fn Cell.touches(self, other: Cell) -> Bool {
   -1 <= @x - other.x <= 1 and -1 <= @y - other.y <= 1
 }
 
+pub spec fn Cell.shares_a_side(self, other: Cell) -> Bool {
+  (@x - other.x).abs() + (@y - other.y).abs() == 1
+}
+
 pub fn Cell.is_beside(self, other: Cell) -> Bool {
   claim result == @touches(other)
 

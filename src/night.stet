@@ -197,6 +197,7 @@ fn Night.pass_turn(edit self, watched: Set<Cell>) {
   claim @turns_left == old @turns_left - 1
   claim @turn(watched).leads(old @places, @places)
   claim stood_still(watched, old @places, @places)
+  claim passed_unseen(@garden, watched, old @places, @places)
   claim every after: List<Cell> {
     @chart.arrangements.has(after)
       == if @outcome() is none {
@@ -229,6 +230,7 @@ fn Night.pass_turn(edit self, watched: Set<Cell>) {
     }
   }
 
+  proof turn_passes_unseen(rule, old @places, @places)
   @turns_left -= 1
 
   // When the night is over, she finds out where they all are.

@@ -88,3 +88,9 @@ spec fn passed_unseen(garden: Garden, watched: Set<Cell>, before: [Cell], after:
     }
   }
 }
+
+proof fn turn_passes_unseen(rule: Turn, before: [Cell], after: [Cell]) {
+  require rule.leads(before, after)
+
+  claim passed_unseen(rule.garden, rule.watched, before, after)
+}

@@ -90,6 +90,9 @@ pub fn choices(
     mover.strides_needed(to) == needed - 1
       and not watched.has(to)
       and not watched.any(cell => is_under_leap(cell, from, to))
+      and not watched.any(
+        cell => is_brushed(cell, from, to) and plot.ground(cell) is :lawn | :pool | :lamp
+      )
   })
 
   if open.is_empty() { [from] } else { open }
@@ -132,6 +135,10 @@ fn Mover.strides_needed(self, from: Cell) -> Int? {
 
 fn is_under_leap(cell: Cell, from: Cell, to: Cell) -> Bool {
   squared_distance(from, to) == 5 and squared_distance(cell, from) + squared_distance(cell, to) == 3
+}
+
+fn is_brushed(cell: Cell, from: Cell, to: Cell) -> Bool {
+  squared_distance(cell, from) == 1 and squared_distance(cell, to) == 1
 }
 
 fn cells_round(middle: Cell) -> List<Cell> {

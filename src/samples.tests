@@ -25,7 +25,7 @@ pub const solutions: List<Text> = [
   "nweeeeesee^",
   "...>......",
   "wn<>.^ene<",
-  "w<>e^<nvwnnn",
+  "w<>ewvnnnn.snn",
   "^es>wnvsswes^e",
 ]
 
