@@ -81,30 +81,34 @@ fn ground_tile(night: Night, sight: Sight, cell: Cell) -> Tile {
     :pool if sight.sees(cell) => Tile("≈ ≈ ≈", " ≈ ≈ ", watched_water)
     :pool => Tile("~ ~ ~", " ~ ~ ", dark_water)
     :lawn => lawn_tile(night, sight, cell)
-    :lamp => {
-      var tile = lawn_tile(night, sight, cell)
-      is_lit = night.lit_lamps.has(cell)
-      color = if is_lit { lamp_yellow } else { Color.numbered(250) }
-      tile.stamp(0, if is_lit { "-[*]-" } else { " [ ] " }, color)
-      tile.stamp(1, "┴", color)
-      tile
-    }
+    :lamp => lamp_tile(night, sight, cell)
   }
+}
+
+// The cell's mark goes on either side of the post.
+fn lamp_tile(night: Night, sight: Sight, cell: Cell) -> Tile {
+  (mark, style) = lawn_look(sight, cell)
+  var tile = Tile("     ", " {mark} {mark} ", style)
+  is_lit = night.lit_lamps.has(cell)
+  color = if is_lit { lamp_yellow } else { Color.numbered(250) }
+  tile.stamp(0, if is_lit { "-[*]-" } else { " [ ] " }, color)
+  tile.stamp(1, "┴", color)
+  tile
 }
 
 // A pedestal will cover the bottom row, so there the mark goes on top.
 fn lawn_tile(night: Night, sight: Sight, cell: Cell) -> Tile {
   (mark, style) = lawn_look(sight, cell)
   has_pedestal = night.garden.statues.any(statue => statue.pedestal == cell)
-  if has_pedestal { Tile(mark, "     ", style) } else { Tile("     ", mark, style) }
+  if has_pedestal { Tile("  {mark}  ", "     ", style) } else { Tile("     ", "  {mark}  ", style) }
 }
 
 // The dark is checkered, to help with counting cells and with following a bishop.
 fn lawn_look(sight: Sight, cell: Cell) -> (Text, Style) {
-  if sight.direct.has(cell) { return ("  ·  ", seen_style) }
-  if sight.reflected.has(cell) { return ("  °  ", reflected_style) }
-  if sight.lamplit.has(cell) { return ("  ,  ", lamplit_style) }
-  ("     ", Style { background: :numbered(u8(233 + (cell.x + cell.y) % 2)) })
+  if sight.direct.has(cell) { return ("·", seen_style) }
+  if sight.reflected.has(cell) { return ("°", reflected_style) }
+  if sight.lamplit.has(cell) { return (",", lamplit_style) }
+  (" ", Style { background: :numbered(u8(233 + (cell.x + cell.y) % 2)) })
 }
 
 fn Tile.add_statues(edit self, night: Night, shades: [Set<Cell>], cell: Cell, is_seen: Bool) {

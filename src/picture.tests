@@ -15,7 +15,7 @@ fn drawn(rows: [Str], walk: Str = "", turns: Size = 99, seed: u32 = 0) -> List<T
 test "each thing in a garden has its own marks" {
   expect drawn(["#*!.>.Ll~"]) == [
     `♣ ♣ ♣-[*]- [ ]        @►       {L}   ·  ≈ ≈ ≈`,
-    ` ♣ ♣   ┴    ┴    °    ·    ·    ·  ╘═L═╛ ≈ ≈`,
+    ` ♣ ♣  °┴°  °┴°   °    ·    ·    ·  ╘═L═╛ ≈ ≈`,
   ]
 }
 
@@ -27,6 +27,11 @@ test "water that a dancer could leap unseen looks different" {
 test "an empty pedestal that she's watching looks different, even without color" {
   expect drawn(["L#>l"])[0].ends_with("@►   ·")
   expect drawn(["L#<l"])[0].ends_with("◄@")
+}
+
+test "a lamp that a bishop could brush unseen looks different, even without color" {
+  expect drawn(["!<Bb"])[1].starts_with(" ·┴· ")
+  expect drawn(["!>Bb"])[1].starts_with("  ┴  ")
 }
 
 test "an unseen statue whose place she knows is drawn in shade" {
@@ -72,7 +77,7 @@ test "she's drawn facing the way that she looks" {
 }
 
 test "lamplight shows where she isn't looking" {
-  expect drawn(["*.>Ll"])[1].starts_with("  ┴    ,    ·")
+  expect drawn(["*.>Ll"])[1].starts_with(" ,┴,   ,    ·")
 }
 
 test "a statue's letter is drawn in just the cells of its shade" (seed: u32, walk: [Action; 6]) {
@@ -140,7 +145,9 @@ fn expect_true_map(night: Night) {
     // Below that is the ground, unless a pedestal takes its place.
     ground = match night.garden.ground(cell) {
       :hedge => " ♣ ♣ "
-      :lamp => "  ┴  "
+      :lamp if view.direct.has(cell) => " ·┴· "
+      :lamp if is_seen => " °┴° "
+      :lamp => if lamplit.has(cell) { " ,┴, " } else { "  ┴  " }
       :pool => if is_seen { " ≈ ≈ " } else { " ~ ~ " }
       :lawn if is_shaded => "░░░░░"
       :lawn if view.direct.has(cell) => "  ·  "
@@ -165,7 +172,7 @@ test "just the unseen cells where a statue could be are shaded" (seed: u32, walk
   }
 }
 
-// All that decides whether a statue may enter or cross a cell, and whether one could be there.
+// All that decides whether a statue may enter, cross or brush a cell, and who could be there.
 data Meaning { ground: garden.Ground, is_seen: Bool, figures: List<Figure> }
 
 // It doesn't say which marks to use, so it holds whatever is drawn on top of what.
@@ -189,8 +196,8 @@ test "without color, cells that matter differently never look alike" (
         if night.shade(index).has(cell) { figures.push(statue.figure) }
       }
 
-      // No statue enters or crosses a hedge or a lamp, seen or not.
-      is_seen = ground is :lawn | :pool and night.sight().sees(cell)
+      // It makes no difference to any statue whether she sees a hedge.
+      is_seen = ground != :hedge and night.sight().sees(cell)
       meaning = Meaning { ground, is_seen, figures }
       expect meanings.get_or_insert("{marks}", meaning) == meaning
     }
