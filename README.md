@@ -25,6 +25,10 @@ bishops step diagonally, and dancers leap like knights. You see what's ahead of 
 or a lamp lights it and no hedge hides it. A pool also shows what's behind you or round a corner.
 When routes tie you can't tell which a statue took, so the map shades every cell where it could be.
 
+A bishop has width. His stride brushes the two cells that share a side with both of its ends, and he
+can't take it if you see either, directly or in a pool. Lawn, pools and lamps all count, but a hedge
+hides him. If your gaze bars the first stride of every shortest route, he waits.
+
 To win the first garden, press Enter and type `djjlljllkkak`.
 
 ## What's proved

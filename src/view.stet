@@ -37,7 +37,7 @@ pub fn show(edit app: App) {
 
 const rules: List<Text> = [
   "Get every statue onto its own pedestal, all at the same moment, by dawn.",
-  "After each move of yours, each statue that you can't see takes one stride, by a shortest route, until it's beside you. It never steps into view.",
+  "After each move of yours, each statue that you can't see takes one stride, by a shortest route, until it's beside you. It never steps into view, and a bishop won't cut the corner of a lawn, pool or lamp that you see.",
   "You see only what's ahead and lit, by your lantern or a lamp. Hedges hide things. Your gaze bounces off a pool's edge, and then needs no light.",
 ]
 

@@ -171,6 +171,13 @@ test "the menu opens the garden that's chosen" {
   expect app.type_in("\x1b[B\r").contains(levels[1].advice)
 }
 
+test "the menu gives the bishop's rule, and still fits 80 by 24" {
+  menu = screen_after("?")
+  expect menu.contains("a bishop won't cut the corner")
+  expect menu.contains("of a lawn, pool or lamp that you see.")
+  expect menu.contains("P U T T I N G") and menu.contains("Bishop:") and menu.contains("q quit")
+}
+
 test "reading the rules doesn't lose the night, and enter doesn't skip it" {
   expect screen_after("j{each(escape, "?")}\r\r", level_index: 3)
     == screen_after("j", level_index: 3)
