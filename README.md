@@ -18,7 +18,7 @@ It needs a UTF-8 terminal of at least 80 by 24, and looks best in 256 colors. It
 | space or `.` | wait |
 | `u`, `r` | undo a turn, restart the garden |
 | Esc or `?` | show the rules and the list of gardens |
-| `q` | quit |
+| `q` | quit. In a garden it asks first: `y` quits, and any other key plays on |
 
 After each of your moves, each unseen statue takes one stride toward you. Lions step straight,
 bishops step diagonally, and dancers leap like knights. You see what's ahead of you, if your lantern

@@ -3,7 +3,10 @@ import random
 import ./night { Action, Effect, Night }
 import ./tour { Level, levels }
 
-pub type Screen = menu(selected: Size) | garden
+pub type Screen =
+  | menu(selected: Size)
+  | garden
+  | quit_question  // the garden, with that question in place of the news
 
 pub type App {
   pub screen: Screen = :menu(0),

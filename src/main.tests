@@ -10,13 +10,14 @@ with Env = FakeEnv.new(),
   Stdout, Console = FakeStdout.new(),
   Terminal = FakeTerminal.new()
 
-test "q quits, and the terminal is put back" {
+test "q and then y quits, and the terminal is put back" {
   // If the q were lost, the program would rightly keep running.
   run_as_written()
-  Stdin.after(1s, "\r")
-  Stdin.after(2s, "q")
+  Stdin.after(1s, "\rdjq")
+  Stdin.after(2s, "jqq")
+  Stdin.after(3s, "qy")
   expect main() == 0 and Terminal.mode is :normal
-  expect Stdout.out.contains("Dawn")
+  expect Stdout.out.contains("Dawn") and Stdout.out.contains("Quit?")
 }
 
 // It waits for dawn by the canal, where ties decide which cell the dancer ends in.
@@ -26,7 +27,7 @@ test "ties fall differently each time the program is run" {
   for _ in 0..16 {
     start = Stdout.out.size
     Stdin.after(1s, "\x1b[B\x1b[B\x1b[B\r{" ".repeat(30)}")
-    Stdin.after(2s, "q")
+    Stdin.after(2s, "qy")
     expect main() == 0
     drawn = Stdout.out[start..].utf8_lossy()
     expect drawn.contains("Dawn breaks")
@@ -36,9 +37,9 @@ test "ties fall differently each time the program is run" {
   expect sittings.size > 1
 }
 
-test "Ctrl-C isn't a success" {
+test "Ctrl-C quits at once from any screen, and isn't a success" {
   run_as_written()
-  Stdin.after(1s, "\x03")
+  Stdin.after(1s, each("\x03", "\r\x03", "\rq\x03"))
   expect main() == 130
 }
 

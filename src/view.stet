@@ -24,15 +24,14 @@ pub fn show(edit app: App) {
     // A map that was cut off could hide some of the shading.
     if columns < min_columns or rows < min_rows {
       ui.text("Please enlarge the terminal to {min_columns} by {min_rows}, or press q to quit.")
+      if ui.is_pressed(:char('q')) { ui.quit() }
     } else {
       match app.screen {
         :menu(selected) => menu_screen(edit app, selected)
-        :garden => garden_screen(edit app)
+        :garden | :quit_question => garden_screen(edit app)
       }
     }
   }))
-
-  if ui.is_pressed(:char('q')) { ui.quit() }
 }
 
 const rules: List<Text> = [
@@ -59,6 +58,7 @@ fn menu_screen(edit app: App, selected: Size) {
 
   ui.spacer()
   ui.label("↑↓ choose  enter play  q quit", style: muted, align: :center)
+  if ui.is_pressed(:char('q')) { ui.quit() }
 }
 
 fn garden_list(edit app: App, selected: Size) {
@@ -112,6 +112,22 @@ fn garden_screen(edit app: App) {
     align: :center,
   )
 
+  if app.screen is :quit_question { answer_keys(edit app) } else { play_keys(edit app) }
+}
+
+fn answer_keys(edit app: App) {
+  ui.intercept_keys(event => {
+    match event {
+      :key(:char('c'), :ctrl) => return false  // It goes on to interrupt the program.
+      :key(:char('y'), :plain) => ui.quit()
+      else => app.screen = :garden
+    }
+
+    true
+  })
+}
+
+fn play_keys(edit app: App) {
   ui.intercept_keys(event => {
     :key(key, :plain) = event else return false
     app.act(action_for(key) else return false)
@@ -120,6 +136,7 @@ fn garden_screen(edit app: App) {
 
   if ui.is_pressed(:char('u')) { app.undo() }
   if ui.is_pressed(:char('r')) { app.begin(app.level_index) }
+  if ui.is_pressed(:char('q')) { app.screen = :quit_question }
   if ui.is_pressed(:escape) or ui.is_pressed(:char('?')) { app.show_menu() }
   if app.night.outcome() == :won and ui.is_pressed(:enter) { app.go_on() }
 }
@@ -185,6 +202,8 @@ fn whereabouts(night: Night, index: Size) -> Text {
 
 fn news_line(app: App) {
   (news, style) = match app.night.outcome() {
+    _ if app.screen is :quit_question =>
+      (Text("Quit? Press y to quit, or any other key to play on."), strong)
     some(:won) => (Text("Every statue is home! Press enter to go on."), good_news)
     some(:too_late) =>
       (Text("Dawn breaks on an empty pedestal. Press u to undo, or r to restart."), bad_news)

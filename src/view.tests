@@ -210,3 +210,58 @@ test "no keys break the screen" (seed: u32, choices: [u8; 30]) {
   screen = app.type_in(choices.map(choice => keys[choice % keys.size]).join(""))
   expect screen.contains("q quit") and not screen.contains("…")
 }
+
+const question = "Quit? Press y to quit, or any other key to play on."
+
+fn App.is_ended_by(edit self, keys: Str, size: (Int, Int) = (80, 24)) -> Bool {
+  var session = ui.Session.new(size)
+  session.send_keys(keys, uses_alt: false)
+  _ = session.render((edit provider) => with ui.View = edit provider { show(edit self) })
+  session.has_quit()
+}
+
+// Each ASCII key but Ctrl-C, the arrows, and a few of the other kinds.
+fn keyboard() -> List<Text> {
+  ascii = List.filled_by(128, code => "{Char(u8(code))}").filter(key => key != "\x03")
+  ascii + ["A", "B", "C", "D", "1;5A", "H", "Z", "3~", "15~"].map(end => "\x1b[{end}") + ["é"]
+}
+
+test "q asks first, and only y quits" {
+  var app = App(0)
+  asking = app.type_in("\rdjq")
+  expect asking.contains(question) and asking.contains("Dawn in 28 turns")
+  for keys in ["j", "qq", "y"] {
+    expect not app.is_ended_by(keys)
+    expect app.type_in("") == screen_after("dj")
+  }
+
+  expect app.is_ended_by("qy")
+}
+
+test "the question covers nothing but the news, even when the night has ended" {
+  index = each(0..levels.size)
+  keys = " ".repeat(each(1, levels[index].turns))
+  var expected = screen_after(keys, index).lines().map(line => "{line}")
+  asking = screen_after("{keys}q", index).lines().map(line => "{line}")
+  expect asking[22].trim() == question
+  expected[22] = asking[22]
+  expect asking == expected
+}
+
+test "any other key only dismisses the question" {
+  keys = each("dj", "l", "djjlljllkkak")  // no news, a hedge in the way, and a win
+  var app = App(0)
+  before = app.type_in("\r{keys}")
+  for key in keyboard().filter(key => key != "y") {
+    expect not app.is_ended_by("q{key}")
+    expect app.type_in("") == before
+  }
+}
+
+test "q quits at once in the menu, or when the terminal is too small" {
+  var app = App(0)
+  (keys, size) = each(("", (80, 24)), ("\rdj?", (80, 24)), ("\rdj", (79, 24)), ("\rdjq", (80, 23)))
+  expect not app.is_ended_by(keys)
+  expect not app.is_ended_by("y", size)
+  expect app.is_ended_by("q", size)
+}
