@@ -16,7 +16,8 @@ It needs a UTF-8 terminal of at least 80 by 24, and looks best in 256 colors. It
 | arrows, or `h` `j` `k` `l` | walk, without turning. Walk into a lamp to light it or put it out |
 | `w` `a` `s` `d` | turn to look north, west, south or east |
 | space or `.` | wait |
-| `u`, `r` | undo a turn, restart the garden |
+| `r` | restart the garden |
+| `u` | undo a turn, or a restart |
 | Esc or `?` | show the rules and the list of gardens |
 | `q` | quit. In a garden it asks first: `y` quits, and any other key plays on |
 

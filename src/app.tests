@@ -32,7 +32,7 @@ test "undo skips what took no time, and stops at dusk" {
   expect app.position() == dusk
 }
 
-test "undo can't go back into an earlier night" {
+test "undo can't go back past the opening of a garden" {
   var app = App(0)
   for _ in 0..2 { app.act(:wait) }
   app.begin(each(0, 1))
@@ -69,6 +69,33 @@ test "undo doesn't change how the ties that she can't see will fall" (seed: u32,
   first = app.dancer_at_dawn()
   for _ in 0..undone { app.undo() }
   expect app.dancer_at_dawn() == first
+}
+
+test "ties fall differently after each restart, even one at dusk" {
+  var app = App(0), after_dawn = Set<Cell>(), after_dusk = Set<Cell>()
+  app.begin(canal)
+  for _ in 0..16 {
+    after_dawn.add(app.dancer_at_dawn())
+    app.restart()
+  }
+
+  for _ in 0..16 {
+    app.restart()
+    var played = copy app
+    after_dusk.add(played.dancer_at_dawn())
+  }
+
+  expect after_dawn.size > 1 and after_dusk.size > 1
+}
+
+test "taking back a restart brings back the old night's ties" (seed: u32, waits: u8) {
+  var app = App(seed)
+  app.begin(canal)
+  for _ in 0..=waits % 8 { app.act(:wait) }
+  var unslipped = copy app
+  app.restart()
+  app.undo()
+  expect app.dancer_at_dawn() == unslipped.dancer_at_dawn()
 }
 
 test "a garden is ticked only once it's won, and opening it after the end begins again" {

@@ -135,7 +135,7 @@ fn play_keys(edit app: App) {
   })
 
   if ui.is_pressed(:char('u')) { app.undo() }
-  if ui.is_pressed(:char('r')) { app.begin(app.level_index) }
+  if ui.is_pressed(:char('r')) { app.restart() }
   if ui.is_pressed(:char('q')) { app.screen = :quit_question }
   if ui.is_pressed(:escape) or ui.is_pressed(:char('?')) { app.show_menu() }
   if app.night.outcome() == :won and ui.is_pressed(:enter) { app.go_on() }

@@ -265,3 +265,69 @@ test "q quits at once in the menu, or when the terminal is too small" {
   expect not app.is_ended_by("y", size)
   expect app.is_ended_by("q", size)
 }
+
+test "u takes back a restart, and then goes on back through the old night" {
+  keys = each("djjru", "djjrru", "djjrduu", "djjrlru", "djjrduru")
+  expect screen_after(keys) == screen_after("djj")
+  expect screen_after(keys).contains("Dawn in 27 turns")
+  expect screen_after("{keys}u").contains("Dawn in 28 turns")
+}
+
+test "the old night comes back with its news, even if it had ended" {
+  keys = each(Text("dl"), "hhh", "djjlljllkkak", " ".repeat(30))
+  expect screen_after("{keys}r") == screen_after("")
+  expect screen_after("{keys}ru") == screen_after(keys)
+}
+
+test "enter begins a night without asking, and with nothing to undo" {
+  (keys, level_index) = each(
+    ("djj?\x1b[B\r", 1),
+    ("djjr?\x1b[B\r", 1),
+    ("djrdjjlljllkkak\r", 1),
+    ("djrdjjlljllkkak?\r", 0),
+  )
+
+  expect screen_after(keys) == screen_after("", level_index)
+  expect screen_after("{keys}u") == screen_after("", level_index)
+}
+
+test "a restart can still be taken back after reading the rules" {
+  expect screen_after("djjr?\ru") == screen_after("djj")
+}
+
+test "undo goes back through every turn and restart, in order" (seed: u32, choices: [u8; 30]) {
+  keys = "hjklwasd rru".char_list()
+  var app = App(seed), earlier = List<Night>()
+  app.begin(seed % levels.size)
+  for key in choices.map(choice => keys[choice % keys.size]) + List.filled(choices.size, 'u') {
+    before = app.night
+    _ = app.type_in("{key}")
+    match key {
+      'u' => expect app.night.is_like(earlier.pop() else before)
+      'r' => if before.turns_left < app.level().turns { earlier.push(before) }
+      else => if app.night.turns_left < before.turns_left { earlier.push(before) }
+    }
+  }
+}
+
+// Whether the two are the same in all that she knows.
+fn Night.is_like(self, other: Night) -> Bool {
+  (@turns_left, @gardener, @lit_lamps, @chart.arrangements)
+    == (other.turns_left, other.gardener, other.lit_lamps, other.chart.arrangements)
+}
+
+test "no one key costs a night that's under way" {
+  var playing = App(0)
+  _ = playing.type_in("\r{each("", "djr")}{each(Text("dj"), "djjlljllk", " ".repeat(28))}k")
+  for key in keyboard() {
+    var app = copy playing
+    expect not app.is_ended_by(key)
+
+    // It did no harm, or else one key mends it: an undo, leaving the menu, or her last move again.
+    expect ["", "u", "\r", "k"].any(mend => {
+      var mended = copy app
+      _ = mended.type_in(mend)
+      mended.screen is :garden and mended.night.is_like(playing.night)
+    })
+  }
+}

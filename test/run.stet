@@ -33,10 +33,14 @@ fn main() {
   terminal.add("djjlljllkkak".bytes)
   wait_for(terminal, edit screen, "Every statue is home")
 
-  // Wander round the largest garden until dawn, and then take it all back.
+  // Wander round the largest garden until dawn, restart, and then take it all back.
   terminal.add("?{"\x1b[B".repeat(9)}\r".bytes)
   wait_for(terminal, edit screen, "Dawn in 72 turns")
   terminal.add("dlll   ahhh   ".repeat(9).bytes)
+  wait_for(terminal, edit screen, "Dawn breaks")
+  terminal.add("r".bytes)
+  wait_for(terminal, edit screen, "Dawn in 72 turns")
+  terminal.add("u".bytes)
   wait_for(terminal, edit screen, "Dawn breaks")
   terminal.add("u".repeat(72).bytes)
   wait_for(terminal, edit screen, "Dawn in 72 turns")
