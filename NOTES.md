@@ -43,11 +43,13 @@ None.
   map forgets what that move showed her.
 - From the menu, Enter goes back to the night that's under way. If it has ended, a new one begins.
   Opening another garden doesn't ask first. A night begun by Enter has nothing before it to undo.
-- In a garden, `q` asks first, with the map still shown. `y` quits, and any other key, even `q`, only
-  dismisses the question. In the menu, or when the terminal is too small, `q` quits at once. Ctrl-C
-  always does.
+- In a garden, `q` asks first, with the map still shown, even once the night has ended. `y` quits,
+  and any other key, even `q`, `Y` or Ctrl-Z, only dismisses the question. In the menu, or when the
+  terminal is too small, `q` quits at once. Ctrl-C always does.
 - `r` restarts at once, with fresh ties. Undoing at the new night's dusk brings back the old night
   exactly as it stood, even an ended one, and further undos go on back through it. An `r` at dusk
   adds no step to undo.
-- The map can be read in 16 colors or none. An empty pedestal has its cell's mark above it.
+- Undoing a turn clears the news under the map. Undoing a restart brings the old night's news back.
+- The map can be read in 16 colors or none. An empty pedestal has its cell's mark above it, and a
+  lamp has it on either side of its post.
 - Every garden is open from the start. The menu's ticks last until the program ends.

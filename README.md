@@ -54,6 +54,8 @@ is laid out, including each statue's gait and which way the compass points.
   it, and a bump names the statue that's really there.
 - A night is won exactly when every statue is on its own pedestal, and otherwise lost exactly when
   no turns are left. No move changes a night that has ended.
+- A restart after dusk keeps the old night and all of its undos, and an undo brings back exactly what
+  was last kept. A restart at dusk adds no step to undo. Telling that it's dusk is only tested.
 
 ## What's only tested
 
@@ -65,8 +67,10 @@ src/plain.tests has a slow, plain version of the rules, which several of these c
   the statues' gaits and their order.
 - The drawn map shades just the unseen cells where a statue could be, and the screen shows all of
   it. The sidebar calls a statue frozen just when she sees it, directly or in a pool.
-- Without color, the map still shows which lawn, water and pedestals she sees. In 16 colors, none of
-  its marks vanishes.
+- Without color, the map still shows which lawn, water, lamps and pedestals she sees. In 16 colors,
+  none of its marks vanishes.
 - Every way that ties could fall does happen, and they fall anew each night and in each run.
 - Every garden can be won however the ties fall, and none by standing still.
-- Reading a garden's plan, the keys, the menu, undo, and putting the terminal back.
+- While the map is shown, no one key but Ctrl-C costs a night that's under way.
+- Reading a garden's plan, the keys, the question before quitting, the menu, undoing a turn, and
+  putting the terminal back.
