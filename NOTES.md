@@ -11,9 +11,14 @@ None.
 4. The map shades only cells where the statue could be, and tells me nothing that I couldn't know.
 5. Nobody ever stands in a hedge, a pool or a lamp, or in someone else's cell.
 6. I win exactly when every statue is on its own pedestal, by dawn.
-7. Every garden can be won before dawn, without luck.
+7. Every garden can be won before dawn, without luck: in each from 1 to 999, the walk wins within
+   par, however the ties fall.
 8. While the map is on my screen, no one slipped key, short of Ctrl-C, costs me a night that's
    under way.
+9. A number always gives the same garden and walk, in every run.
+10. A grown garden has no shortcuts. Even with luck, I can't win it in under 8 turns, or within par
+    without ever turning, or at all by only waiting.
+11. `g` never costs me a night, and never earns me a tick.
 
 ## Other rules that a player would notice
 - Her gaze is a quarter circle. A cell is seen if any sliver of it is, and statues hide nothing.
@@ -44,8 +49,8 @@ None.
 - From the menu, Enter goes back to the night that's under way. If it has ended, a new one begins.
   Opening another garden doesn't ask first. A night begun by Enter has nothing before it to undo.
 - In a garden, `q` asks first, with the map still shown, even once the night has ended. `y` quits,
-  and any other key, even `q`, `Y` or Ctrl-Z, only dismisses the question. In the menu, or when the
-  terminal is too small, `q` quits at once. Ctrl-C always does.
+  and any other key, even `q`, `Y` or Ctrl-Z, only dismisses the question. In the menu, at "Which
+  garden", or when the terminal is too small, `q` quits at once. Ctrl-C always does.
 - `r` restarts at once, with fresh ties. Undoing at the new night's dusk brings back the old night
   exactly as it stood, even an ended one, and further undos go on back through it. An `r` at dusk
   adds no step to undo.
@@ -53,3 +58,11 @@ None.
 - The map can be read in 16 colors or none. An empty pedestal has its cell's mark above it, and a
   lamp has it on either side of its post.
 - Every garden is open from the start. The menu's ticks last until the program ends.
+- The guide goes by her moves, and not by where they led. So it restarts a night that left the walk
+  and came back to it, and one that dawn has ended.
+- A restart by `g` isn't help, since it makes no turn. The guide's line is news like any other.
+- Switching a lamp or walking backward isn't turning. Only `w`, `a`, `s` and `d` are.
+- In a grown garden neither she nor a statue starts on any pedestal. No two have the same hedges,
+  pools and lamps, even mirrored.
+- At "Which garden", a fourth digit is ignored, and `00` and `000` are zero too. The refusal shows
+  until the next digit or Backspace. Esc leaves "More gardens" chosen.
