@@ -306,6 +306,20 @@ test "every garden can be won before dawn, however the ties fall" {
   expect always_wins(tour.levels[index].begin(0), samples.actions_in(samples.solutions[index]))
 }
 
+test "each walk of the tour wins however the ties fall, and only at its last move" {
+  level = tour.levels[each(0..tour.levels.size)]
+  expect always_wins(level.begin(0), level.walk)
+
+  var night = level.begin(0), chart = copy night.chart
+  for action in level.walk {
+    expect not chart.arrangements.any(places => night.garden.are_all_home(places))
+    _ = night.act(action)
+    for index in 0..night.places.size {
+      chart.creep(night.garden, index, night.gardener.cell, night.sight().watched())
+    }
+  }
+}
+
 test "no garden is won by standing still, however the ties fall" {
   night = tour.levels[each(0..tour.levels.size)].begin(0)
   var chart = copy night.chart

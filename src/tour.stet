@@ -1,8 +1,17 @@
 // The gardens that come with the game, easiest first.
+import ./controls { actions_for }
 import ./garden { Garden }
-import ./night { Night }
+import ./night { Action, Night }
 
-pub data Level { title: Text, turns: Size, advice: Text, plan: Text }
+pub data Level {
+  title: Text,
+  turns: Size,
+  walk: List<Action>,  // Each move takes a turn, and they win however the ties fall.
+  advice: Text,
+  plan: Text,
+}
+
+pub fn Level.par(self) -> Size { @walk.size }
 
 pub fn Level.begin(self, seed: u32) -> Night {
   plot = Garden.parse(@plan) catch _ { panic("a built-in garden has a bad plan") }
@@ -14,6 +23,7 @@ pub const levels: List<Level> = [
   Level {
     title: "The Lion's Walk",
     turns: 30,
+    walk: actions_for("djjlljllkkak"),
     advice: "Press d to turn your back, and the lion will follow. Lead it to its pedestal.",
     plan: """
       . . . . # . . . .
@@ -26,6 +36,7 @@ pub const levels: List<Level> = [
   Level {
     title: "The Gateposts",
     turns: 30,
+    walk: actions_for("kkjkjljkj"),
     advice: "Both must be home at once. Watch the early one while the other catches up.",
     plan: """
       . . . # # . # # . . C
@@ -38,6 +49,7 @@ pub const levels: List<Level> = [
   Level {
     title: "The Bishop's Lawn",
     turns: 30,
+    walk: actions_for("kkklhljk"),
     advice: "A bishop may zig or zag. The shading shows where he could be.",
     plan: """
       . . . . . . . . . . .
@@ -52,6 +64,7 @@ pub const levels: List<Level> = [
   Level {
     title: "The Canal",
     turns: 30,
+    walk: actions_for("jjjhshhllwd"),
     advice: "A dancer leaps over water, but never over a hedge or through your gaze.",
     plan: """
       D . . . ~ . . . . . .
@@ -66,6 +79,7 @@ pub const levels: List<Level> = [
   Level {
     title: "The Yew Screen",
     turns: 36,
+    walk: actions_for("llkhhjhhh"),
     advice: "Keep the lion in view, and let the hedge hide the bishop.",
     plan: """
       L . . . . . . . .
@@ -79,6 +93,7 @@ pub const levels: List<Level> = [
   Level {
     title: "The Lamplighter",
     turns: 36,
+    walk: actions_for("khllllllljw"),
     advice: "Walk into the lamp to light it. Then you can watch the lion from afar.",
     plan: """
       C . . . . . . . . . .
@@ -91,6 +106,7 @@ pub const levels: List<Level> = [
   Level {
     title: "The Looking Glass",
     turns: 24,
+    walk: actions_for("kljdhlhlhh"),
     advice: "A pool shows what's behind you, and needs no lamp.",
     plan: """
       # # # # # . . . . . #
@@ -103,6 +119,7 @@ pub const levels: List<Level> = [
   Level {
     title: "The Long Water",
     turns: 42,
+    walk: actions_for("khdadwlkla"),
     advice: "Seen at a slant, the water shows what lies round the hedge.",
     plan: """
       . . ~ ~ ~ ~ ~ ~ ~ . .
@@ -117,6 +134,7 @@ pub const levels: List<Level> = [
   Level {
     title: "Pas de Trois",
     turns: 60,
+    walk: actions_for("hadlhskkkk.jkk"),
     advice: "Settle one at a time, and keep the settled ones in sight.",
     plan: """
       D . . . . # . . . . B
@@ -133,6 +151,7 @@ pub const levels: List<Level> = [
   Level {
     title: "The Grand Parterre",
     turns: 72,
+    walk: actions_for("wljdhksjjhljwl"),
     advice: "Everyone is out tonight. You'll want all that you have learned.",
     plan: """
       L . . . . # . . . . .

@@ -4,7 +4,8 @@ import extra/tui { Key, Run, Style }
 import ./app { App }
 import ./gait { Gait }
 import ./garden { Figure }
-import ./night { Action, Effect, Night }
+import ./controls { action_for }
+import ./night { Effect, Night }
 import ./picture
 import ./tour { levels }
 
@@ -86,24 +87,11 @@ table gait_rule(gait: Gait) -> Str {
   :glide => "one cell, diagonally"
 }
 
-table action_for(key: Key) -> Action? {
-  :up or :char('k')        => :walk(:north)
-  :right or :char('l')     => :walk(:east)
-  :down or :char('j')      => :walk(:south)
-  :left or :char('h')      => :walk(:west)
-  :char('w')               => :face(:north)
-  :char('d')               => :face(:east)
-  :char('s')               => :face(:south)
-  :char('a')               => :face(:west)
-  :char(' ') or :char('.') => :wait
-  else                     => none
-}
-
 fn garden_screen(edit app: App) {
   ui.label("{app.level_index + 1}. {app.level().title}", style: strong, align: :center)
   ui.label(app.level().advice, style: muted, align: :center)
   ui.spacer()
-  map_and_sidebar(app.night)
+  map_and_sidebar(app.night, app.level().par())
   ui.spacer()
   news_line(app)
   ui.label(
@@ -141,7 +129,7 @@ fn play_keys(edit app: App) {
   if app.night.outcome() == :won and ui.is_pressed(:enter) { app.go_on() }
 }
 
-fn map_and_sidebar(night: Night) {
+fn map_and_sidebar(night: Night, par: Size) {
   columns = night.garden.width * picture.cell_columns + 2
   rows = night.garden.height * picture.cell_rows + 2
   border_style = Style { color: picture.hedge_green }
@@ -152,18 +140,19 @@ fn map_and_sidebar(night: Night) {
         ui.canvas((edit frame) => picture.draw(edit frame, night))
       })
 
-      ui.column(width: :fixed(sidebar_columns), () => sidebar(night))
+      ui.column(width: :fixed(sidebar_columns), () => sidebar(night, par))
     })
 
     ui.spacer()
   })
 }
 
-fn sidebar(night: Night) {
+fn sidebar(night: Night, par: Size) {
   ui.label(
     "Dawn in {night.turns_left.with_noun("turn", "turns")}",
     style: if night.turns_left <= 5 { bad_news } else { strong },
   )
+  ui.label("Par {par}", style: muted)
   ui.label("")
   for index, statue in night.garden.statues {
     figure = statue.figure
@@ -204,13 +193,18 @@ fn news_line(app: App) {
   (news, style) = match app.night.outcome() {
     _ if app.screen is :quit_question =>
       (Text("Quit? Press y to quit, or any other key to play on."), strong)
-    some(:won) => (Text("Every statue is home! Press enter to go on."), good_news)
+    some(:won) => (describe_win(app), good_news)
     some(:too_late) =>
       (Text("Dawn breaks on an empty pedestal. Press u to undo, or r to restart."), bad_news)
     none => (describe(app.last_effect), Style {})
   }
 
   ui.label(news, style: style, align: :center)
+}
+
+fn describe_win(app: App) -> Text {
+  turns = (app.level().turns - app.night.turns_left).with_noun("turn", "turns")
+  "Every statue is home in {turns} (par {app.level().par()})! Press enter to go on."
 }
 
 fn describe(effect: Effect) -> Text {

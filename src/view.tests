@@ -1,4 +1,5 @@
 import ./garden { Garden }
+import ./night { Action }
 import ./plain
 import ./samples
 import ./tour { levels }
@@ -330,4 +331,29 @@ test "no one key costs a night that's under way" {
       mended.screen is :garden and mended.night.is_like(playing.night)
     })
   }
+}
+
+const tour_walks: List<(Text, Int)> = [
+  ("djjlljllkkak", 12),
+  ("kkjkjljkj", 9),
+  ("kkklhljk", 8),
+  ("jjjhshhllwd", 11),
+  ("llkhhjhhh", 9),
+  ("khllllllljw", 11),
+  ("kljdhlhlhh", 10),
+  ("khdadwlkla", 10),
+  ("hadlhskkkk.jkk", 14),
+  ("wljdhksjjhljwl", 14),
+]
+
+test "the sidebar shows the par, and the walk wins in that many turns" {
+  index = each(0..levels.size)
+  (walk, par) = tour_walks[index]
+  expect screen_after("", index).lines().any(line => line.ends_with(" Par {par}"))
+  expect screen_after(walk, index).contains("home in {par} turns (par {par})!")
+}
+
+test "a win counts its turns, but not those that were undone or keys that took none" {
+  screen = screen_after(each("...udjjlljllkkak", "dkr..aldjjrulljllkkakjj"))
+  expect screen.contains("Every statue is home in 14 turns (par 12)! Press enter to go on.")
 }
