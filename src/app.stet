@@ -8,15 +8,21 @@ pub type Screen =
   | garden
   | quit_question  // the garden, with that question in place of the news
 
+pub type News = effect(Effect) | guide_restarted
+
+// An action that took a turn.
+data Move { action: Action, is_guided: Bool }
+
 // What an undo brings back.
-data Snapshot { night: Night, last_effect: Effect = :nothing }
+data Snapshot { night: Night, moves: List<Move>, news: News = :effect(:nothing) }
 
 pub type App {
   pub screen: Screen = :menu(0),
   pub readonly won_levels: Set<Size> = Set(),
   pub readonly level_index: Size = 0,
   pub readonly night: Night,
-  pub readonly last_effect: Effect = :nothing,
+  pub readonly news: News = :effect(:nothing),
+  moves: List<Move> = [],             // since this night's dusk
   past: List<Frozen<Snapshot>> = [],  // all in this garden, and back through any restarts
   seeds: random.Rng,
 }
@@ -43,7 +49,7 @@ pub fn App.restart(edit self) {
   claim if (old self).is_dusk() { identical(@past, old @past) } else { @undoes_to(old self) }
 
   if not @is_dusk() {
-    @past.push(Frozen.of(Snapshot { night: @night, last_effect: @last_effect }))
+    @past.push(Frozen.of(Snapshot { night: @night, moves: @moves, news: @news }))
   }
 
   @start_night()
@@ -51,10 +57,15 @@ pub fn App.restart(edit self) {
 
 fn App.start_night(edit self) {
   @night = @level().begin(u32(@seeds.below(1 << 32)))
-  @last_effect = :nothing
+  @moves.clear()
+  @news = :effect(:nothing)
 }
 
-fn App.is_dusk(self) -> Bool { @night.turns_left == @level().turns }
+fn App.is_dusk(self) -> Bool { @moves.is_empty() }
+
+pub fn App.turns_taken(self) -> Size { @moves.size }
+
+pub fn App.has_had_help(self) -> Bool { @moves.any(move => move.is_guided) }
 
 // Goes back to the night in that garden if one is under way, and otherwise begins one.
 pub fn App.open(edit self, level_index: Size) {
@@ -68,11 +79,34 @@ pub fn App.go_on(edit self) {
   if @level_index + 1 < levels.size { @begin(@level_index + 1) } else { @show_menu() }
 }
 
-pub fn App.act(edit self, action: Action) {
-  before = Frozen.of(Snapshot { night: @night })
-  @last_effect = @night.act(action)
-  if @last_effect.takes_a_turn() { @past.push(before) }
-  if @night.outcome() == :won { @won_levels.add(@level_index) }
+pub fn App.act(edit self, action: Action) { @play(Move { action, is_guided: false }) }
+
+// Makes the walk's next move, or restarts if the night has left the walk.
+pub fn App.ask_guide(edit self) {
+  if @night.outcome() == :won { return }
+  if @next_in_walk() is some(action) {
+    @play(Move { action, is_guided: true })
+  } else {
+    @restart()
+    @news = :guide_restarted
+  }
+}
+
+fn App.next_in_walk(self) -> Action? {
+  walk = @level().walk
+  next = try walk.get(@moves.size)
+  if @moves.map(move => move.action) == walk[..@moves.size] { next } else { none }
+}
+
+fn App.play(edit self, move: Move) {
+  before = Frozen.of(Snapshot { night: @night, moves: @moves })
+  effect = @night.act(move.action)
+  @news = :effect(effect)
+  if not effect.takes_a_turn() { return }
+
+  @past.push(before)
+  @moves.push(move)
+  if @night.outcome() == :won and not @has_had_help() { @won_levels.add(@level_index) }
 }
 
 // The statues' whims are taken back too, so the same move has the same result again.
@@ -81,13 +115,15 @@ pub fn App.undo(edit self) {
 
   before = @past.pop() else return
   @night = before.night
-  @last_effect = before.last_effect
+  @moves = before.moves
+  @news = before.news
 }
 
 // Whether the latest snapshot is of `earlier`, and the others are those that it had.
 spec fn App.undoes_to(self, earlier: App) -> Bool {
   latest = @past.last() else return false
   identical(latest.night, earlier.night)
-    and latest.last_effect == earlier.last_effect
+    and latest.moves == earlier.moves
+    and latest.news == earlier.news
     and identical(@past[..@past.size - 1], earlier.past[..])
 }

@@ -27,7 +27,7 @@ test "undo skips what took no time, and stops at dusk" {
   dusk = app.position()
   app.act(:wait)
   app.act(:walk(:east))
-  expect app.last_effect == :blocked(:hedge)
+  expect app.news == :effect(:blocked(:hedge))
   for _ in 0..each(1, 2) { app.undo() }
   expect app.position() == dusk
 }
@@ -110,4 +110,59 @@ test "a garden is ticked only once it's won, and opening it after the end begins
   expect app.night.outcome() == if is_won { :won } else { :too_late }
   app.open(0)
   expect app.night.turns_left == levels[0].turns and app.won_levels.has(0) == is_won
+}
+
+test "off the walk, the guide restarts with the ties and the undos that r would leave" (seed: u32) {
+  var guided = App(seed)
+  guided.begin(canal)
+  guided.act(:wait)
+  var restarted = copy guided
+  guided.ask_guide()
+  restarted.restart()
+  expect guided.past.size == restarted.past.size
+  expect guided.dancer_at_dawn() == restarted.dancer_at_dawn()
+}
+
+// To `finish` is to make the rest of the walk's moves by hand.
+type Step = guide | act(Action) | finish | undo | restart
+
+// A plain account of one night: each turn's action, and whether the guide made it.
+type Diary = List<(Action, Bool)>
+
+test "the guide and the ticks go by the turns that still stand" (seed: u32, steps: [Step; 20]) {
+  index = seed % levels.size
+  walk = levels[index].walk
+  var app = App(seed), diary: Diary = [], earlier = List<Diary>(), is_ticked = false
+  app.begin(index)
+  for step in steps {
+    is_on_walk = diary.map(turn => turn.0) == walk.first_items(diary.size)
+    var actions = List<Action>(), expected = copy app.night, restarts = false
+    match step {
+      :guide if app.night.outcome() == :won => {}
+      :guide if is_on_walk => actions.push(walk[diary.size])
+      :guide | :restart => restarts = true
+      :act(action) => actions.push(action)
+      :finish => if is_on_walk { actions.extend(walk[diary.size..]) }
+      :undo => diary = earlier.pop() else diary
+    }
+
+    if restarts and not diary.is_empty() { earlier.push(replace(edit diary, [])) }
+    for action in actions {
+      if not expected.act(action).takes_a_turn() { continue }
+      earlier.push(diary)
+      diary.push((action, step == :guide))
+      if expected.outcome() == :won and not diary.any(turn => turn.1) { is_ticked = true }
+    }
+
+    match step {
+      :guide => app.ask_guide()
+      :act(_) | :finish => for action in actions { app.act(action) }
+      :undo => app.undo()
+      :restart => app.restart()
+    }
+
+    expect app.night.turns_left == levels[index].turns - diary.size
+    expect app.moves.map(move => (move.action, move.is_guided)) == diary
+    expect app.won_levels.has(index) == is_ticked
+  }
 }

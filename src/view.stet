@@ -1,7 +1,7 @@
 // What the screen shows, and what each key does.
 import extra/term_ui as ui
 import extra/tui { Key, Run, Style }
-import ./app { App }
+import ./app { App, News }
 import ./gait { Gait }
 import ./garden { Figure }
 import ./controls { action_for }
@@ -95,7 +95,7 @@ fn garden_screen(edit app: App) {
   ui.spacer()
   news_line(app)
   ui.label(
-    "arrows walk  wasd look  space wait  u undo  r restart  esc menu  q quit",
+    "arrows walk  wasd look  space wait  u undo  r restart  g guide  esc menu  q quit",
     style: muted,
     align: :center,
   )
@@ -124,6 +124,7 @@ fn play_keys(edit app: App) {
 
   if ui.is_pressed(:char('u')) { app.undo() }
   if ui.is_pressed(:char('r')) { app.restart() }
+  if ui.is_pressed(:char('g')) { app.ask_guide() }
   if ui.is_pressed(:char('q')) { app.screen = :quit_question }
   if ui.is_pressed(:escape) or ui.is_pressed(:char('?')) { app.show_menu() }
   if app.night.outcome() == :won and ui.is_pressed(:enter) { app.go_on() }
@@ -196,15 +197,26 @@ fn news_line(app: App) {
     some(:won) => (describe_win(app), good_news)
     some(:too_late) =>
       (Text("Dawn breaks on an empty pedestal. Press u to undo, or r to restart."), bad_news)
-    none => (describe(app.last_effect), Style {})
+    none => (describe_news(app.news), Style {})
   }
 
   ui.label(news, style: style, align: :center)
 }
 
 fn describe_win(app: App) -> Text {
-  turns = (app.level().turns - app.night.turns_left).with_noun("turn", "turns")
+  if app.has_had_help() {
+    return "Every statue is home, with help. Press enter to go on."
+  }
+
+  turns = app.turns_taken().with_noun("turn", "turns")
   "Every statue is home in {turns} (par {app.level().par()})! Press enter to go on."
+}
+
+fn describe_news(news: News) -> Text {
+  match news {
+    :effect(effect) => describe(effect)
+    :guide_restarted => "The guide starts from dusk. Press g again, or u to go back."
+  }
 }
 
 fn describe(effect: Effect) -> Text {

@@ -153,6 +153,7 @@ test "every garden fits 80 by 24" {
   index = each(0..levels.size)
   screen = screen_after("", level_index: index)
   expect screen.contains(levels[index].advice) and screen.contains("q quit")
+  expect screen.contains("g guide")
   expect not screen.contains("…")
 }
 
@@ -205,7 +206,7 @@ test "the whole tour can be played from the keyboard" {
 }
 
 test "no keys break the screen" (seed: u32, choices: [u8; 30]) {
-  keys = ["h", "j", "k", "l", "w", "a", "s", "d", " ", "u", "r", "\r", "?", "\x1b[B"]
+  keys = ["h", "j", "k", "l", "w", "a", "s", "d", " ", "u", "r", "g", "\r", "?", "\x1b[B"]
   var app = App(seed)
   app.begin(seed % levels.size)
   screen = app.type_in(choices.map(choice => keys[choice % keys.size]).join(""))
@@ -356,4 +357,67 @@ test "the sidebar shows the par, and the walk wins in that many turns" {
 test "a win counts its turns, but not those that were undone or keys that took none" {
   screen = screen_after(each("...udjjlljllkkak", "dkr..aldjjrulljllkkakjj"))
   expect screen.contains("Every statue is home in 14 turns (par 12)! Press enter to go on.")
+}
+
+const helped_win = "Every statue is home, with help. Press enter to go on."
+const guide_restart = "The guide starts from dusk. Press g again, or u to go back."
+
+fn above_news(screen: Str) -> Text { screen.lines()[..22].join("\n") }
+
+test "the guide makes each walk's moves, and wins without a tick" {
+  index = each(0..levels.size)
+  (walk, par) = tour_walks[index]
+  var guided = App(0)
+  guided.begin(index)
+  var unaided = copy guided
+  for key in walk.chars {
+    expect above_news(guided.type_in("g")) == above_news(unaided.type_in("{key}"))
+  }
+
+  won = guided.type_in("")
+  expect won.contains(helped_win) and guided.turns_taken() == par
+  expect guided.type_in("g") == won and guided.type_in("k ") == won
+  expect not guided.type_in("?").contains("✓")
+}
+
+test "a win with help removes no tick, and g leaves a win without help alone" {
+  var app = App(0)
+  won = app.type_in("\r...udjjlljllkkak")
+  expect app.type_in("g") == won and app.won_levels.has(0)
+  expect app.type_in("r{"g".repeat(12)}").contains(helped_win)
+  expect app.type_in("?").contains("✓  1. ")
+}
+
+test "one turn of the guide's is help, even across a restart that's taken back" {
+  expect screen_after("djg") == screen_after("djj")
+  expect screen_after("djg").contains("Dawn in 27 turns")
+  keys = "djg{each("lljllkkak", "rulljllkkak", "lljllkkakuk", "lljllkkakruk", "kguulljllkkak")}"
+  expect screen_after(keys).contains(helped_win)
+  expect not screen_after("{keys}?").contains("✓")
+}
+
+test "help doesn't count once it's undone or restarted, and the guide's restart is none" {
+  keys = "{each("djgu", "gggrdj", "gkgdj")}jlljllkkak"
+  expect screen_after(keys).contains("Every statue is home in 12 turns (par 12)!")
+  expect screen_after("{keys}?").contains("✓  1. ")
+}
+
+test "off the walk, the guide starts from dusk, and u goes back" {
+  // She strays, strays and returns, has news to lose, and waits until dawn.
+  keys = each(Text("dk"), "dkj", "hhh", " ".repeat(30))
+  dusk = screen_after("{keys}g")
+  expect dusk.contains(guide_restart) and dusk.contains("Dawn in 30 turns")
+  expect above_news(dusk) == above_news(screen_after(""))
+  expect screen_after("{keys}gu") == screen_after(keys)
+  expect screen_after("{keys}gg") == screen_after("d")
+  expect screen_after("{keys}gg").contains("Dawn in 29 turns")
+  expect screen_after("{keys}gguu") == screen_after(keys)
+}
+
+test "keys that took no turn, or were undone, don't leave the walk" {
+  expect screen_after(each("dlg", "addg", "dkug", "dkguug")) == screen_after("dj")
+}
+
+test "enter goes on from a win with help" {
+  expect screen_after("{"g".repeat(12)}\r") == screen_after("", level_index: 1)
 }
