@@ -13,9 +13,10 @@ pub data Level {
 
 pub fn Level.par(self) -> Size { @walk.size }
 
-pub fn Level.begin(self, seed: u32) -> Night {
-  plot = Garden.parse(@plan) catch _ { panic("a built-in garden has a bad plan") }
-  Night(plot, @turns, seed)
+pub fn Level.begin(self, seed: u32) -> Night { Night(garden_of(@plan), @turns, seed) }
+
+pub fn garden_of(plan: Str) -> Garden {
+  Garden.parse(plan) catch _ { panic("one of the game's own gardens has a bad plan") }
 }
 
 // A plan of up to 11 by 9 cells fits a terminal of 80 by 24.

@@ -1,0 +1,106 @@
+// Grows the gardens that follow the tour, each from its number alone. It lays one out at random,
+// has the gardener wander in it, and puts the pedestals where the statues end up. It keeps the
+// first that passes `is_fit`.
+//
+// Players know a garden by its number, so don't change what's drawn from `rng` here or in a sketch.
+// Only `below` and `shuffle` are used, since those stay the same from one Stet release to the next.
+import random { Rng }
+import ./forecast { Forecast, Position, dusk_in, is_winning_walk }
+import ./garden { Figure, Garden }
+import ./grid { Cell, Direction }
+import ./homeward
+import ./night { Action }
+import ./shortcuts { fewest_turns }
+import ./sketch { Sketch }
+import ./tour { Level, garden_of }
+
+pub const last_number = 999
+const first_with_three_statues = 100
+const max_par = 16
+
+// A walk that leaves more positions than this open would seldom narrow down to one again.
+const max_open_positions = 4
+
+const all_actions: List<Action> =
+  [Action.wait] + Direction.all.flat_map(direction => [Action.walk(direction), :face(direction)])
+
+pub fn grow(number: Size) -> Level {
+  require tour.levels.size < number <= last_number
+
+  var rng = random.new(number)
+  figures = figures_for(number, edit rng)
+  loop {
+    sketch = Sketch(edit rng, figures)
+    if find_level(sketch, edit rng) is some(level) { return level }
+  }
+}
+
+// The number picks one of them, so that any four gardens in a row have all four figures.
+fn figures_for(number: Size, edit rng: Rng) -> List<Figure> {
+  first = Figure.all[number % Figure.all.size]
+  var others = Figure.all.filter(figure => figure != first)
+  rng.shuffle(edit others)
+  [first] + others[..if number < first_with_three_statues { 1 } else { 2 }]
+}
+
+fn find_level(sketch: Sketch, edit rng: Rng) -> Level? {
+  // Pedestals don't change how anyone moves, so any will do for now.
+  var wander = Wander(garden_of(sketch.plan(sketch.bare_cells())))
+  while wander.walk.size < max_par and wander.go_on(edit rng) {
+    [end] = wander.positions.keys() else continue
+    if wander.walk.size < fewest_turns or not end.places.all(cell => sketch.is_bare(cell)) {
+      continue
+    }
+
+    level = Level {
+      title: "A Wild Garden",
+      turns: 2 * wander.walk.size,
+      walk: wander.walk,
+      advice: "You'll have to turn to make par. If you're stuck, press g for the guide.",
+      plan: sketch.plan(end.places),
+    }
+
+    if is_fit(level) { return level }
+    plot = garden_of(level.plan)
+    if not homeward.Homeward(plot).is_within(dusk_in(plot).places, 7) { return none }
+  }
+
+  none
+}
+
+fn is_fit(level: Level) -> Bool {
+  plot = garden_of(level.plan)
+  shortcuts.are_ruled_out(plot, level.par(), level.turns) and is_winning_walk(plot, level.walk)
+}
+
+// A walk from dusk, and each position in which it may have left them.
+type Wander {
+  forecast: Forecast,
+  walk: List<Action> = [],
+  positions: Set<Position>,
+  met: Set<List<Cell>>,  // each arrangement that the statues may have been in so far
+}
+
+fn Wander.new(garden: Garden) -> Wander {
+  dusk = dusk_in(garden)
+  Wander { forecast: Forecast(garden), positions: Set.of([dusk]), met: Set.of([dusk.places]) }
+}
+
+// Makes a random move that's sure to leave the statues in a new arrangement, if there is one.
+fn Wander.go_on(edit self, edit rng: Rng) -> Bool {
+  var actions = copy all_actions
+  rng.shuffle(edit actions)
+  for action in actions {
+    next = @forecast.advance(@positions, action) else continue
+    if next.size > max_open_positions or next.any(position => @met.has(position.places)) {
+      continue
+    }
+
+    @met.extend(next.map(position => position.places))
+    @positions = next
+    @walk.push(action)
+    return true
+  }
+
+  false
+}
