@@ -1,10 +1,16 @@
 // The state of a sitting: which garden is open, and how the night there has gone.
 import random
+import ./answer { Answer }
 import ./night { Action, Effect, Night }
+import ./nursery { last_number }
 import ./tour { Level, levels }
+
+// The menu's row that follows those of the tour.
+pub const more_gardens_row = levels.size
 
 pub type Screen =
   | menu(selected: Size)
+  | garden_question(Answer)
   | garden
   | quit_question  // the garden, with that question in place of the news
 
@@ -19,7 +25,8 @@ data Snapshot { night: Night, moves: List<Move>, news: News = :effect(:nothing) 
 pub type App {
   pub screen: Screen = :menu(0),
   pub readonly won_levels: Set<Size> = Set(),
-  pub readonly level_index: Size = 0,
+  pub readonly level_index: Size = 0,  // one less than the garden's number
+  pub readonly level: Level,           // kept, so that a restart needn't grow it again
   pub readonly night: Night,
   pub readonly news: News = :effect(:nothing),
   moves: List<Move> = [],             // since this night's dusk
@@ -28,18 +35,22 @@ pub type App {
 }
 
 pub fn App.new(seed: u32) -> App {
-  App { night: levels[0].begin(seed), seeds: random.new(seed) }
+  App { level: levels[0], night: levels[0].begin(seed), seeds: random.new(seed) }
 }
 
-pub fn App.level(self) -> Level { levels[@level_index] }
-
 pub fn App.begin(edit self, level_index: Size) {
-  require level_index < levels.size
+  require level_index < last_number
 
   claim @past.is_empty()
 
   @screen = :garden
   @level_index = level_index
+  @level = if level_index < levels.size {
+    levels[level_index]
+  } else {
+    nursery.grow(level_index + 1)
+  }
+
   @past.clear()
   @start_night()
 }
@@ -56,7 +67,7 @@ pub fn App.restart(edit self) {
 }
 
 fn App.start_night(edit self) {
-  @night = @level().begin(u32(@seeds.below(1 << 32)))
+  @night = @level.begin(u32(@seeds.below(1 << 32)))
   @moves.clear()
   @news = :effect(:nothing)
 }
@@ -73,10 +84,39 @@ pub fn App.open(edit self, level_index: Size) {
   if is_under_way { @screen = :garden } else { @begin(level_index) }
 }
 
-pub fn App.show_menu(edit self) { @screen = :menu(@level_index) }
+pub fn App.choose_row(edit self, row: Size) {
+  if row == more_gardens_row { @screen = :garden_question(Answer()) } else { @open(row) }
+}
+
+pub fn App.submit(edit self, typed: Answer) {
+  number = typed.number() else @suggested_number()
+  if 1 <= number <= last_number {
+    @open(number - 1)
+  } else {
+    @screen = :garden_question(Answer(follows_refusal: true))
+  }
+}
+
+// The lowest grown garden without a tick, or the first if they all have one.
+pub fn App.suggested_number(self) -> Size {
+  for index in levels.size..last_number {
+    if not @won_levels.has(index) { return index + 1 }
+  }
+
+  levels.size + 1
+}
+
+pub fn App.is_tour_won(self) -> Bool {
+  @won_levels.count(index => index < levels.size) == levels.size
+}
+
+pub fn App.grown_ticks(self) -> Size { @won_levels.count(index => index >= levels.size) }
+
+pub fn App.show_menu(edit self) { @screen = :menu(min(@level_index, more_gardens_row)) }
 
 pub fn App.go_on(edit self) {
-  if @level_index + 1 < levels.size { @begin(@level_index + 1) } else { @show_menu() }
+  next = @level_index + 1
+  if next == levels.size or next == last_number { @show_menu() } else { @begin(next) }
 }
 
 pub fn App.act(edit self, action: Action) { @play(Move { action, is_guided: false }) }
@@ -93,7 +133,7 @@ pub fn App.ask_guide(edit self) {
 }
 
 fn App.next_in_walk(self) -> Action? {
-  walk = @level().walk
+  walk = @level.walk
   next = try walk.get(@moves.size)
   if @moves.map(move => move.action) == walk[..@moves.size] { next } else { none }
 }

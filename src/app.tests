@@ -166,3 +166,20 @@ test "the guide and the ticks go by the turns that still stand" (seed: u32, step
     expect app.won_levels.has(index) == is_ticked
   }
 }
+
+test "only the tour's ten ticks put every garden in order, and only the others are counted" {
+  (first, end, is_tour_won, grown) =
+    each((0, 10, true, 0), (1, 11, false, 1), (10, 20, false, 10), (0, 999, true, 989))
+  app = App { ..App(0), won_levels: Set.of(List.filled_by(end - first, at => first + at)) }
+  expect app.is_tour_won() == is_tour_won and app.grown_ticks() == grown
+}
+
+test "an empty answer finds the one grown garden without a tick, or else 11" {
+  (unticked, suggested) = each((11, 11), (12, 12), (999, 999), (3, 11))
+  var app = App(0)
+  for number in 1..=999 {
+    if number != unticked { app.won_levels.add(number - 1) }
+  }
+
+  expect app.suggested_number() == suggested
+}

@@ -39,7 +39,7 @@ test "ties fall differently each time the program is run" {
 
 test "Ctrl-C quits at once from any screen, and isn't a success" {
   run_as_written()
-  Stdin.after(1s, each("\x03", "\r\x03", "\rq\x03"))
+  Stdin.after(1s, each("\x03", "\r\x03", "\rq\x03", "\x1b[F\r1\x03"))
   expect main() == 130
 }
 

@@ -1,11 +1,13 @@
 // What the screen shows, and what each key does.
 import extra/term_ui as ui
 import extra/tui { Key, Run, Style }
-import ./app { App, News }
+import ./answer { Answer }
+import ./app { App, News, more_gardens_row }
 import ./gait { Gait }
 import ./garden { Figure }
 import ./controls { action_for }
 import ./night { Effect, Night }
+import ./nursery { last_number }
 import ./picture
 import ./tour { levels }
 
@@ -29,6 +31,7 @@ pub fn show(edit app: App) {
     } else {
       match app.screen {
         :menu(selected) => menu_screen(edit app, selected)
+        :garden_question(typed) => question_screen(edit app, typed)
         :garden | :quit_question => garden_screen(edit app)
       }
     }
@@ -44,7 +47,7 @@ const rules: List<Text> = [
 fn menu_screen(edit app: App, selected: Size) {
   ui.spacer()
   ui.label("P U T T I N G   B A C K   T H E   S T A T U E S", style: strong, align: :center)
-  if app.won_levels.size == levels.size {
+  if app.is_tour_won() {
     ui.label("Every garden is in order. Nobody will ever know.", style: good_news, align: :center)
   } else {
     ui.label("They follow you, but only while you aren't looking.", style: muted, align: :center)
@@ -63,13 +66,17 @@ fn menu_screen(edit app: App, selected: Size) {
 }
 
 fn garden_list(edit app: App, selected: Size) {
-  chosen = ui.list("gardens", levels.size, selected, height: :fixed(levels.size), index => {
-    tick = if app.won_levels.has(index) { "✓" } else { " " }
-    ui.label("{tick} {"{index + 1}".pad_start(2)}. {levels[index].title}")
-  })
-
+  rows = more_gardens_row + 1
+  chosen =
+    ui.list("gardens", rows, selected, height: :fixed(rows), row => ui.label(menu_row(app, row)))
   app.screen = :menu(chosen)
-  if ui.is_pressed(:enter) { app.open(chosen) }
+  if ui.is_pressed(:enter) { app.choose_row(chosen) }
+}
+
+fn menu_row(app: App, row: Size) -> Text {
+  if row == more_gardens_row { return "More gardens, {app.grown_ticks()} ticked" }
+  tick = if app.won_levels.has(row) { "✓" } else { " " }
+  "{tick} {"{row + 1}".pad_start(2)}. {levels[row].title}"
 }
 
 fn how_to_play() {
@@ -87,11 +94,44 @@ table gait_rule(gait: Gait) -> Str {
   :glide => "one cell, diagonally"
 }
 
-fn garden_screen(edit app: App) {
-  ui.label("{app.level_index + 1}. {app.level().title}", style: strong, align: :center)
-  ui.label(app.level().advice, style: muted, align: :center)
+fn question_screen(edit app: App, typed: Answer) {
   ui.spacer()
-  map_and_sidebar(app.night, app.level().par())
+  ui.label(
+    "Which garden (1 to {last_number})? {typed.digits.pad_end(answer.max_digits, '_')}",
+    style: strong,
+    align: :center,
+  )
+  ui.label("An empty answer opens garden {app.suggested_number()}.", style: muted, align: :center)
+  refusal = if typed.follows_refusal { "There's no such garden." } else { "" }
+  ui.label(refusal, style: bad_news, align: :center)
+  ui.spacer()
+  ui.label("0-9 type  backspace erase  enter play  esc menu  q quit", style: muted, align: :center)
+  question_keys(edit app)
+}
+
+fn question_keys(edit app: App) {
+  ui.intercept_keys(event => {
+    :garden_question(typed) = edit app.screen else return false
+    match event {
+      :key(:char('q'), :plain) => ui.quit()
+      :key(:char(letter), :plain) => typed.add(letter)
+      :paste(text) => for letter in text.chars { typed.add(letter) }
+      // Some terminals send Ctrl-H for Backspace.
+      :key(:backspace, _) | :key(:char('h'), :ctrl) => typed.backspace()
+      :key(:enter, :plain) => app.submit(typed)
+      :key(:escape, :plain) => app.screen = :menu(more_gardens_row)
+      else => return false
+    }
+
+    true
+  })
+}
+
+fn garden_screen(edit app: App) {
+  ui.label("{app.level_index + 1}. {app.level.title}", style: strong, align: :center)
+  ui.label(app.level.advice, style: muted, align: :center)
+  ui.spacer()
+  map_and_sidebar(app.night, app.level.par())
   ui.spacer()
   news_line(app)
   ui.label(
@@ -100,10 +140,10 @@ fn garden_screen(edit app: App) {
     align: :center,
   )
 
-  if app.screen is :quit_question { answer_keys(edit app) } else { play_keys(edit app) }
+  if app.screen is :quit_question { quit_keys(edit app) } else { play_keys(edit app) }
 }
 
-fn answer_keys(edit app: App) {
+fn quit_keys(edit app: App) {
   ui.intercept_keys(event => {
     match event {
       :key(:char('c'), :ctrl) => return false  // It goes on to interrupt the program.
@@ -209,7 +249,7 @@ fn describe_win(app: App) -> Text {
   }
 
   turns = app.turns_taken().with_noun("turn", "turns")
-  "Every statue is home in {turns} (par {app.level().par()})! Press enter to go on."
+  "Every statue is home in {turns} (par {app.level.par()})! Press enter to go on."
 }
 
 fn describe_news(news: News) -> Text {

@@ -185,9 +185,9 @@ test "reading the rules doesn't lose the night, and enter doesn't skip it" {
     == screen_after("j", level_index: 3)
 }
 
-fn keys_for(walk: Str) -> Text {
+fn keys_for(walk: [Action]) -> Text {
   var keys = ""
-  for action in samples.actions_in(walk) {
+  for action in walk {
     key = "hjklwasd ".char_list().first_where(letter => action_for(:char(letter)) == action)
     keys.push_char(key else panic("every action has a key"))
   }
@@ -198,7 +198,7 @@ fn keys_for(walk: Str) -> Text {
 test "the whole tour can be played from the keyboard" {
   var app = App(u32(each(0..3)))
   for walk in samples.solutions {
-    expect app.type_in("\r{keys_for(walk)}").contains("Every statue is home")
+    expect app.type_in("\r{keys_for(samples.actions_in(walk))}").contains("Every statue is home")
   }
 
   menu = app.type_in("\r")
@@ -306,7 +306,7 @@ test "undo goes back through every turn and restart, in order" (seed: u32, choic
     _ = app.type_in("{key}")
     match key {
       'u' => expect app.night.is_like(earlier.pop() else before)
-      'r' => if before.turns_left < app.level().turns { earlier.push(before) }
+      'r' => if before.turns_left < app.level.turns { earlier.push(before) }
       else => if app.night.turns_left < before.turns_left { earlier.push(before) }
     }
   }
@@ -420,4 +420,115 @@ test "keys that took no turn, or were undone, don't leave the walk" {
 
 test "enter goes on from a win with help" {
   expect screen_after("{"g".repeat(12)}\r") == screen_after("", level_index: 1)
+}
+
+const which_garden = "Which garden (1 to 999)?"
+const no_such_garden = "There's no such garden."
+const backspace = "\x7f"
+
+// These keys go from any row of the menu to that question.
+const more_gardens = "{"\x1b[B".repeat(10)}\r"
+
+fn screen_after_answer(keys: Str) -> Text {
+  var app = App(0)
+  app.type_in("{more_gardens}{keys}")
+}
+
+// Types the open garden's walk, without the guide.
+fn App.type_walk(edit self) -> Text { @type_in(keys_for(@level.walk)) }
+
+test "the menu's eleventh row asks which garden, and both screens fit 80 by 24" {
+  var app = App(0)
+  rows = app.type_in("").lines().map(line => "{line}")
+  tenth = rows.find_where(row => row.contains("The Grand Parterre")) else panic("no tenth row")
+  expect rows[tenth + 1].contains("More gardens, 0 ticked")
+
+  asking = app.type_in(more_gardens)
+  expect asking.contains(which_garden) and asking.contains("q quit")
+  expect not asking.contains("…") and not asking.contains(no_such_garden)
+}
+
+test "zero is refused, and the question is asked afresh" {
+  var app = App(0)
+  refused = app.type_in("{more_gardens}{each("0", "00", "000", "0001")}\r")
+  expect refused.contains(no_such_garden) and refused.contains("{which_garden} ___")
+
+  typed = app.type_in("1x234")
+  expect typed.contains("{which_garden} 123") and not typed.contains(no_such_garden)
+  expect app.type_in("{backspace}\r").contains(" 12. A Wild Garden")
+}
+
+test "an answer can name a garden of the tour" {
+  keys = each(Text("007"), "7", "{backspace}7", "78\x08", "\x1b[200~q7\n\x1b[201~")
+  expect screen_after_answer("{keys}\r") == screen_after("", level_index: 6)
+  expect screen_after_answer("{keys}\r").contains("The Looking Glass")
+}
+
+test "at the question, q quits, and keys that mean nothing there are ignored" {
+  var app = App(0)
+  asking = app.type_in("{more_gardens}4")
+  for key in keyboard() + ["٣"] {
+    if "0123456789q\r\n\x08{backspace}{escape}".contains(key) { continue }
+    expect not app.is_ended_by(key) and app.type_in("") == asking
+  }
+
+  expect app.is_ended_by("q")
+}
+
+test "a grown garden is the same in two runs, fits 80 by 24, and is won by the guide" {
+  number = each(99, 100, 437)
+  var app = App(1), other = App(2)
+  dusk = app.type_in("{more_gardens}{number}\r")
+  expect other.type_in("{more_gardens}12\r?\r{number}\r") == dusk
+
+  par = app.level.par()
+  expect dusk.contains(" {number}. ") and dusk.contains(app.level.advice) and not dusk.contains("…")
+  expect dusk.contains("Par {par}") and dusk.contains("Dawn in {2 * par} turns")
+  expect not app.type_in("g".repeat(par - 1)).contains("Every statue is home")
+  expect app.type_in("g").contains(helped_win)
+  expect app.type_in("r") == dusk
+  expect app.type_in("?").contains("More gardens, 0 ticked")
+}
+
+test "an empty answer opens the lowest grown garden without a tick, and each counts once" {
+  var app = App(0)
+  expect app.type_in("{more_gardens}\r").contains(" 11. ")
+  expect app.type_walk().contains("Every statue is home in")
+  expect app.type_in("\r").contains(" 12. ")
+  expect app.type_in("?").contains("More gardens, 1 ticked")
+
+  expect app.type_in("\r11\r").contains(" 11. ")
+  expect app.type_walk().contains("Every statue is home in")
+  expect app.type_in("?").contains("More gardens, 1 ticked")
+  expect app.type_in("\r").contains("An empty answer opens garden 12.")
+  expect app.type_in("\r").contains(" 12. ")
+}
+
+test "enter goes on from 998 to 999, and from there to the menu" {
+  var app = App(0)
+  _ = app.type_in("{more_gardens}998\r")
+  _ = app.type_walk()
+  expect app.type_in("\r").contains(" 999. ")
+  _ = app.type_walk()
+  expect app.type_in("\r").contains("More gardens, 2 ticked") and app.screen == :menu(10)
+}
+
+test "the question resumes a night that's under way, with its undos" {
+  var app = App(0)
+  dusk = app.type_in("{more_gardens}11\r")
+  after_one = app.type_in("g")
+  after_two = app.type_in("g")
+  for keys in [Text(escape), "\r12{escape}"] {
+    expect app.type_in(keys).contains("More gardens") and app.screen == :menu(10)
+  }
+
+  expect app.type_in("\r{each("11", "")}\r") == after_two
+  expect app.type_in("u") == after_one and app.type_in("u") == dusk
+}
+
+test "a night of the tour outlasts a refusal and Esc, which leaves More gardens chosen" {
+  var app = App(0)
+  _ = app.type_in("\rdj?{more_gardens}0\r{escape}")
+  expect app.screen == :menu(10)
+  expect app.type_in("\r1\r") == screen_after("dj")
 }
