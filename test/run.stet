@@ -44,6 +44,17 @@ fn main() {
   wait_for(terminal, edit screen, "Dawn breaks")
   terminal.add("u".repeat(72).bytes)
   wait_for(terminal, edit screen, "Dawn in 72 turns")
+
+  // Open the garden that's slowest to grow, stray from its walk, and then follow the guide.
+  terminal.add("?\x1b[B\r".bytes)
+  wait_for(terminal, edit screen, "Which garden (1 to 999)?")
+  terminal.add("487\r".bytes)
+  wait_for(terminal, edit screen, "Dawn in 20 turns")
+  terminal.add(".g".bytes)
+  wait_for(terminal, edit screen, "The guide starts from dusk.")
+  terminal.add("g".repeat(10).bytes)
+  wait_for(terminal, edit screen, "Every statue is home, with help.")
+
   terminal.add("q".bytes)
   wait_for(terminal, edit screen, "Quit?")
   terminal.add("y".bytes)
