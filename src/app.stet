@@ -33,6 +33,9 @@ pub type App {
   past: List<Frozen<Snapshot>> = [],  // all in this garden, and back through any restarts
   seeds: random.Rng,
 }
+  // There's a move for each turn that has passed, in this night and in each that undo has kept.
+  claim @moves.size == @level.turns - @night.turns_left
+  claim every kept in @past { kept.moves.size == @level.turns - kept.night.turns_left }
 
 pub fn App.new(seed: u32) -> App {
   App { level: levels[0], night: levels[0].begin(seed), seeds: random.new(seed) }
@@ -41,36 +44,39 @@ pub fn App.new(seed: u32) -> App {
 pub fn App.begin(edit self, level_index: Size) {
   require level_index < last_number
 
-  claim @past.is_empty()
+  claim @past.is_empty() and @moves.is_empty() and identical(@won_levels, old @won_levels)
 
-  @screen = :garden
-  @level_index = level_index
-  @level = if level_index < levels.size {
-    levels[level_index]
-  } else {
-    nursery.grow(level_index + 1)
+  level = level_at(level_index)
+  dusk = level.begin(@fresh_seed())
+  self = App {
+    screen: :garden,
+    won_levels: @won_levels,
+    level_index,
+    level,
+    night: dusk,
+    seeds: @seeds,
   }
+}
 
-  @past.clear()
-  @start_night()
+fn level_at(index: Size) -> Level {
+  if index < levels.size { levels[index] } else { nursery.grow(index + 1) }
 }
 
 pub fn App.restart(edit self) {
   // Undo loses nothing, and gains the night as it stood, unless that had only just begun.
   claim if (old self).is_dusk() { identical(@past, old @past) } else { @undoes_to(old self) }
+  claim @moves.is_empty()
 
   if not @is_dusk() {
     @past.push(Frozen.of(Snapshot { night: @night, moves: @moves, news: @news }))
   }
 
-  @start_night()
-}
-
-fn App.start_night(edit self) {
-  @night = @level.begin(u32(@seeds.below(1 << 32)))
+  @night = @level.begin(@fresh_seed())
   @moves.clear()
   @news = :effect(:nothing)
 }
+
+fn App.fresh_seed(edit self) -> u32 { u32(@seeds.below(1 << 32)) }
 
 fn App.is_dusk(self) -> Bool { @moves.is_empty() }
 
@@ -119,10 +125,26 @@ pub fn App.go_on(edit self) {
   if next == levels.size or next == last_number { @show_menu() } else { @begin(next) }
 }
 
-pub fn App.act(edit self, action: Action) { @play(Move { action, is_guided: false }) }
+pub fn App.act(edit self, action: Action) {
+  // The player's own moves don't wipe out the guide's, or earn a tick after them.
+  claim if (old self).was_guided() { @was_guided() and @won_levels == old @won_levels }
+
+  @play(Move { action, is_guided: false })
+}
 
 // Makes the walk's next move, or restarts if the night has left the walk.
 pub fn App.ask_guide(edit self) {
+  // It never earns a tick or removes one, and any turn that it takes counts as help.
+  claim identical(@won_levels, old @won_levels)
+  claim if @news != :guide_restarted and @night.turns_left != old @night.turns_left {
+    @was_guided()
+  }
+
+  // It never costs a night. Either nobody moves and no time passes, or one undo takes it back.
+  claim @stands_as(old self) or @keeps_night_of(old self)
+
+  claim if (old @night).outcome() == :won { identical(self, old self) }
+
   if @night.outcome() == :won { return }
   if @next_in_walk() is some(action) {
     @play(Move { action, is_guided: true })
@@ -133,12 +155,37 @@ pub fn App.ask_guide(edit self) {
 }
 
 fn App.next_in_walk(self) -> Action? {
+  claim result
+    == if every at in 0..@moves.size { @level.walk.get(at) == @moves[at].action } {
+      @level.walk.get(@moves.size)
+    } else {
+      none
+    }
+
   walk = @level.walk
   next = try walk.get(@moves.size)
   if @moves.map(move => move.action) == walk[..@moves.size] { next } else { none }
 }
 
 fn App.play(edit self, move: Move) {
+  claim if @night.turns_left == old @night.turns_left {
+    @stands_as(old self)
+  } else {
+    @keeps_night_of(old self) and @moves == old @moves + [move]
+  }
+
+  // Just a win without help ticks the garden.
+  claim every index: Size {
+    @won_levels.has(index)
+      == ((old @won_levels).has(index)
+        or (index == @level_index
+          and (old @night).outcome() is none
+          and @night.outcome() == :won
+          and not @was_guided()))
+  }
+
+  claim if @was_guided() { identical(@won_levels, old @won_levels) }
+
   before = Frozen.of(Snapshot { night: @night, moves: @moves })
   effect = @night.act(move.action)
   @news = :effect(effect)
@@ -159,11 +206,26 @@ pub fn App.undo(edit self) {
   @news = before.news
 }
 
-// Whether the latest snapshot is of `earlier`, and the others are those that it had.
+spec fn App.was_guided(self) -> Bool {
+  any move in @moves { move.is_guided }
+}
+
+// Whether no turn has passed since `earlier`, and there's the same to undo.
+spec fn App.stands_as(self, earlier: App) -> Bool {
+  @night.turns_left == earlier.night.turns_left
+    and @night.gardener == earlier.night.gardener
+    and @moves == earlier.moves
+    and identical(@past, earlier.past)
+}
+
 spec fn App.undoes_to(self, earlier: App) -> Bool {
+  @keeps_night_of(earlier) and @past.last()?.news == earlier.news
+}
+
+// Whether the latest snapshot is of `earlier`, and the others are those that it had.
+spec fn App.keeps_night_of(self, earlier: App) -> Bool {
   latest = @past.last() else return false
   identical(latest.night, earlier.night)
     and latest.moves == earlier.moves
-    and latest.news == earlier.news
     and identical(@past[..@past.size - 1], earlier.past[..])
 }

@@ -9,7 +9,7 @@ pub data Level {
   walk: List<Action>,  // Each move takes a turn, and they win however the ties fall.
   advice: Text,
   plan: Text,
-}
+} where not walk.is_empty()
 
 pub fn Level.par(self) -> Size { @walk.size }
 
