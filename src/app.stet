@@ -67,13 +67,15 @@ pub fn App.restart(edit self) {
   claim if (old self).is_dusk() { identical(@past, old @past) } else { @undoes_to(old self) }
   claim @moves.is_empty()
 
-  if not @is_dusk() {
-    @past.push(Frozen.of(Snapshot { night: @night, moves: @moves, news: @news }))
+  dusk = @level.begin(@fresh_seed())
+  was_dusk = @is_dusk()
+  before = Snapshot {
+    night: replace(edit @night, dusk),
+    moves: replace(edit @moves, []),
+    news: replace(edit @news, :effect(:nothing)),
   }
 
-  @night = @level.begin(@fresh_seed())
-  @moves.clear()
-  @news = :effect(:nothing)
+  if not was_dusk { @past.push(Frozen.of(before)) }
 }
 
 fn App.fresh_seed(edit self) -> u32 { u32(@seeds.below(1 << 32)) }
