@@ -5,12 +5,12 @@
 // Players know a garden by its number, so don't change what's drawn from `rng` here or in a sketch.
 // Only `below` and `shuffle` are used, since those stay the same from one Stet release to the next.
 import random { Rng }
-import ./forecast { Forecast, Position, dusk_in, is_winning_walk }
+import ./forecast { Forecast, Position, dusk_in, is_winning_walk, surely_wins }
 import ./garden { Figure, Garden }
-import ./grid { Cell, Direction }
+import ./grid { Cell }
 import ./homeward
 import ./night { Action }
-import ./shortcuts { fewest_turns }
+import ./shortcuts { all_actions, fewest_turns }
 import ./sketch { Sketch }
 import ./tour { Level, garden_of }
 
@@ -21,11 +21,12 @@ const max_par = 16
 // A walk that leaves more positions than this open would seldom narrow down to one again.
 const max_open_positions = 4
 
-const all_actions: List<Action> =
-  [Action.wait] + Direction.all.flat_map(direction => [Action.walk(direction), :face(direction)])
-
 pub fn grow(number: Size) -> Level {
   require tour.levels.size < number <= last_number
+
+  claim surely_wins(garden_of(result.plan), dusk_in(garden_of(result.plan)), result.walk)
+  claim shortcuts.has_none(garden_of(result.plan), result.walk.size, result.turns)
+  claim 8 <= result.walk.size <= 16 and result.turns == 2 * result.walk.size
 
   var rng = random.new(number)
   figures = figures_for(number, edit rng)
