@@ -73,22 +73,12 @@ pub fn is_winning_walk(garden: Garden, walk: [Action]) -> Bool {
 
   var forecast = Forecast(garden), positions = Set.of([dusk_in(garden)])
   for at, action in walk {
-    invariant identical(forecast.garden, garden)
     invariant if every position in positions { surely_wins(garden, position, walk[at..]) } {
       surely_wins(garden, dusk_in(garden), walk)
     }
 
     if positions.any(position => garden.are_all_home(position.places)) { return false }
-    reached = forecast.advance(positions, action) else return false
-    prove every position in positions {
-      if every next in reached { surely_wins(garden, next, walk[at + 1..]) } {
-        surely_wins(garden, position, walk[at..])
-      }
-    } by {
-      walk_goes_on(garden, position, walk, at, reached)
-    }
-
-    positions = reached
+    positions = forecast.advance(positions, action) else return false
   }
 
   positions.all(position => garden.are_all_home(position.places))

@@ -44,19 +44,3 @@ spec fn leads_into(
     if may_lead(garden, position, action, next) { reached.has(next) }
   }
 }
-
-proof fn walk_goes_on(
-  garden: Garden,
-  position: Position,
-  walk: [Action],
-  at: Int,
-  reached: Set<Position>,
-) {
-  require 0 <= at < walk.size, not garden.is_solved_by(position.places)
-  require leads_into(garden, position, walk[at], reached)
-  require every next in reached { surely_wins(garden, next, walk[at + 1..]) }
-
-  claim surely_wins(garden, position, walk[at..])
-
-  prove walk[at..][1..] == walk[at + 1..]
-}

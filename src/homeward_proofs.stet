@@ -40,6 +40,7 @@ pub spec fn Homeward.allows(self, places: [Cell], turns: Int) -> Bool {
     and every index in 0..places.size { is_at_most(@strides[index], places[index], turns) }
 }
 
+// This is why a count of strides is also a count of turns.
 proof fn one_stride_at_most(garden: Garden, position: Position, action: Action, next: Position) {
   require may_lead(garden, position, action, next)
 

@@ -80,14 +80,12 @@ fn Search.spread(edit self, positions: Set<Position>, actions: [Action]) -> Set<
 
   var reached = Set<Position>()
   for position in positions {
-    invariant identical(@forecast.garden, old @forecast.garden)
     invariant every done in positions {
       _rest.has(done) or has_sequels(@forecast.garden, done, actions, reached)
     }
 
     spec earlier = reached
     for at, action in actions {
-      invariant identical(@forecast.garden, old @forecast.garden)
       invariant reached.has_all(earlier)
         and has_sequels(@forecast.garden, position, actions[..at], reached)
 
