@@ -62,7 +62,9 @@ None.
   and came back to it, and one that dawn has ended.
 - A restart by `g` isn't help, since it makes no turn. The guide's line is news like any other.
 - Switching a lamp or walking backward isn't turning. Only `w`, `a`, `s` and `d` are.
+- Every grown garden is called "A Wild Garden", and has a statue at least 8 strides from home.
 - In a grown garden neither she nor a statue starts on any pedestal. No two have the same hedges,
   pools and lamps, even mirrored.
 - At "Which garden", a fourth digit is ignored, and `00` and `000` are zero too. The refusal shows
-  until the next digit or Backspace. Esc leaves "More gardens" chosen.
+  until the next digit or Backspace. Esc leaves "More gardens" chosen. Of pasted text, just the
+  digits count.

@@ -1,8 +1,8 @@
 # Putting Back the Statues
 
-A puzzle game for the terminal, in ten gardens. The statues creep toward the gardener whenever she
-isn't looking, and they're too heavy to move any other way. Get them all onto their own pedestals,
-at the same moment, by dawn.
+A puzzle game for the terminal, with a tour of ten gardens and 989 more that it grows. The statues
+creep toward the gardener whenever she isn't looking, and they're too heavy to move any other way.
+Get them all onto their own pedestals, at the same moment, by dawn.
 
     stet build
     tmp/main
@@ -18,6 +18,7 @@ It needs a UTF-8 terminal of at least 80 by 24, and looks best in 256 colors. It
 | space or `.` | wait |
 | `r` | restart the garden |
 | `u` | undo a turn, or a restart |
+| `g` | ask the guide for a move |
 | Esc or `?` | show the rules and the list of gardens |
 | `q` | quit. In a garden it asks first: `y` quits, and any other key plays on |
 
@@ -31,6 +32,26 @@ can't take it if you see either, directly or in a pool. Lawn, pools and lamps al
 hides him. If your gaze bars the first stride of every shortest route, he waits.
 
 To win the first garden, press Enter and type `djjlljllkkak`.
+
+## Par and the guide
+
+Every garden has a *walk*: a fixed row of moves from dusk that wins however the ties fall. Its length
+is the *par*, which the sidebar shows. You may be able to beat it. Undone turns don't count.
+
+If your turns so far are the start of the walk, `g` makes its next move. Otherwise `g` restarts the
+garden, as `r` does. Either way `u` takes it back, and once the night is won `g` does nothing. A win
+in which the guide made any turn that you didn't undo earns no tick in the menu, and removes none.
+
+## More gardens
+
+"More gardens" in the menu counts the grown gardens that you've ticked, and Enter there asks for a
+number from 1 to 999. Type up to three digits and press Enter. Backspace erases one, Esc goes back
+and `q` quits. An empty answer means the lowest grown garden without a tick, or 11 if all have one.
+After a win, Enter opens the next garden, or the menu after 10 and 999.
+
+Gardens 11 to 999 are grown from their numbers, so each is the same in every run. They have two
+statues up to 99, and then three. Par is 8 to 16, and dawn is twice par. They have no shortcuts: even
+with luck, you can't win in under 8 turns, or within par without turning, or by only waiting.
 
 ## What's proved
 
@@ -56,6 +77,21 @@ is laid out, including each statue's gait and which way the compass points.
   no turns are left. No move changes a night that has ended.
 - A restart after dusk keeps the old night and all of its undos, and an undo brings back exactly what
   was last kept. A restart at dusk adds no step to undo. Telling that it's dusk is only tested.
+- `g` never adds or removes a tick, and does nothing once the night is won. If it takes a turn or
+  restarts, it keeps the old night for `u`.
+- A turn ticks the garden just if it wins, and the guide made none of that night's turns. Undone turns
+  aren't counted. That `g` makes the walk's next move is only tested.
+
+Each time that a garden is grown, it has to pass two checks, or another is tried in its place. It's
+proved that a garden which passes them has these properties, with the statues moving by the rule
+above:
+
+- However the ties fall, each move of its walk takes a turn, and just the last one wins.
+- It has none of the three shortcuts.
+
+It's also proved that par is 8 to 16, and dawn is twice par. The checks have their own version of
+the gardener's moves and of how a night starts. That those match the game's is only tested, and so
+is that every number finds a garden which passes.
 
 ## What's only tested
 
@@ -70,7 +106,13 @@ src/plain.tests has a slow, plain version of the rules, which several of these c
 - Without color, the map still shows which lawn, water, lamps and pedestals she sees. In 16 colors,
   none of its marks vanishes.
 - Every way that ties could fall does happen, and they fall anew each night and in each run.
-- Every garden can be won however the ties fall, and none by standing still.
+- Each walk of the tour wins however the ties fall, and none of its gardens is won by standing still.
+- test/every_garden.stet grows all of 11 to 999. Each has its statues, hedges and a pool or a lamp,
+  nobody starts on a pedestal, and its walk wins real nights. No two are alike, and a fingerprint
+  shows that no garden or walk has changed.
 - While the map is shown, no one key but Ctrl-C costs a night that's under way.
-- Reading a garden's plan, the keys, the question before quitting, the menu, undoing a turn, and
-  putting the terminal back.
+- Reading a garden's plan, the keys, the question before quitting, the menu, choosing a garden by
+  its number, undoing a turn, and putting the terminal back.
+
+The limit of three seconds to open a garden was measured by hand. The slowest takes about a quarter
+of a second.
