@@ -106,7 +106,8 @@ src/plain.tests has a slow, plain version of the rules, which several of these c
 - Without color, the map still shows which lawn, water, lamps and pedestals she sees. In 16 colors,
   none of its marks vanishes.
 - Every way that ties could fall does happen, and they fall anew each night and in each run.
-- Each walk of the tour wins however the ties fall, and none of its gardens is won by standing still.
+- Each walk of the tour wins however the ties fall, and none of its gardens is won by standing
+  still.
 - test/every_garden.stet grows all of 11 to 999. Each has its statues, hedges and a pool or a lamp,
   nobody starts on a pedestal, and its walk wins real nights. No two are alike, and a fingerprint
   shows that no garden or walk has changed.
@@ -114,5 +115,5 @@ src/plain.tests has a slow, plain version of the rules, which several of these c
 - Reading a garden's plan, the keys, the question before quitting, the menu, choosing a garden by
   its number, undoing a turn, and putting the terminal back.
 
-The limit of three seconds to open a garden was measured by hand. The slowest takes about a quarter
+The limit of three seconds to open a garden was measured by hand. The slowest takes about a third
 of a second.

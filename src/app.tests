@@ -1,6 +1,8 @@
+import extra/term_ui as ui
 import ./garden { Gardener }
 import ./grid { Cell }
 import ./samples
+import ./view
 
 fn App.position(self) -> (Int, Gardener, Set<Cell>, Set<List<Cell>>) {
   (@night.turns_left, @night.gardener, @night.lit_lamps, @night.chart.arrangements)
@@ -172,6 +174,11 @@ test "only the tour's ten ticks put every garden in order, and only the others a
     each((0, 10, true, 0), (1, 11, false, 1), (10, 20, false, 10), (0, 999, true, 989))
   app = App { ..App(0), won_levels: Set.of(List.filled_by(end - first, at => first + at)) }
   expect app.is_tour_won() == is_tour_won and app.grown_ticks() == grown
+
+  var shown = copy app, session = ui.Session.new((80, 24))
+  menu = session.render((edit provider) => with ui.View = edit provider { view.show(edit shown) })
+  expect menu.text().contains("More gardens, {grown} ticked") and not menu.text().contains("…")
+  expect menu.text().contains("Every garden is in order") == is_tour_won
 }
 
 test "an empty answer finds the one grown garden without a tick, or else 11" {

@@ -55,7 +55,7 @@ fn menu_screen(edit app: App, selected: Size) {
 
   ui.row(padding: (0, 1), () => {
     ui.spacer()
-    ui.panel("Gardens", width: :fixed(28), padding: (0, 1), () => garden_list(edit app, selected))
+    ui.panel("Gardens", width: :fixed(29), padding: (0, 1), () => garden_list(edit app, selected))
     ui.column(width: :fixed(50), gap: 1, padding: (2, 0), () => how_to_play())
     ui.spacer()
   })
@@ -74,7 +74,7 @@ fn garden_list(edit app: App, selected: Size) {
 }
 
 fn menu_row(app: App, row: Size) -> Text {
-  if row == more_gardens_row { return "More gardens, {app.grown_ticks()} ticked" }
+  if row == more_gardens_row { return "  More gardens, {app.grown_ticks()} ticked" }
   tick = if app.won_levels.has(row) { "✓" } else { " " }
   "{tick} {"{row + 1}".pad_start(2)}. {levels[row].title}"
 }
