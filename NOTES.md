@@ -1,7 +1,10 @@
 # Notes
 
 ## Open questions about the spec
-None.
+- Is `u` the right way back from a slipped `n` or `p`? A garden is to open as from "Which garden",
+  which leaves nothing to undo, but in mid-night that would break rule 8. So there the garden opens
+  at once, as asked, and `u` brings back the night that was left. They could ask first instead, as
+  `q` does, at the price of a second key.
 
 ## Rules that must always hold
 1. A statue never moves while I can see any part of it, directly or in a pool. So a bishop never
@@ -19,6 +22,9 @@ None.
 10. A grown garden has no shortcuts. Even with luck, I can't win it in under 8 turns, or within par
     without ever turning, or at all by only waiting.
 11. `g` never costs me a night, and never earns me a tick.
+12. `n` and `p` go through the gardens in the order of their numbers, skipping none, and never open
+    one outside 1 to 999.
+13. `n` and `p` never add a tick or remove one.
 
 ## Other rules that a player would notice
 - Her gaze is a quarter circle. A cell is seen if any sliver of it is, and statues hide nothing.
@@ -54,7 +60,12 @@ None.
 - `r` restarts at once, with fresh ties. Undoing at the new night's dusk brings back the old night
   exactly as it stood, even an ended one, and further undos go on back through it. An `r` at dusk
   adds no step to undo.
-- Undoing a turn clears the news under the map. Undoing a restart brings the old night's news back.
+- `n` and `p` always open a garden at dusk, even one that she has just left in mid-night. Undoing at
+  that dusk goes back to the last night that she left in mid-night, in its own garden and with its
+  undos. Leafing on from a dusk adds no step to undo, and loses none. Leafing on from a night that
+  has ended leaves nothing to undo, as Enter does.
+- Undoing a turn clears the news under the map. Undoing a restart, an `n` or a `p` brings the old
+  night's news back.
 - The map can be read in 16 colors or none. An empty pedestal has its cell's mark above it, and a
   lamp has it on either side of its post.
 - Every garden is open from the start. The menu's ticks last until the program ends.
