@@ -20,7 +20,13 @@ pub type News = effect(Effect) | guide_restarted
 data Move { action: Action, is_guided: Bool }
 
 // What an undo brings back.
-data Snapshot { night: Night, moves: List<Move>, news: News = :effect(:nothing) }
+data Snapshot {
+  level_index: Size,
+  level: Level,
+  night: Night,
+  moves: List<Move>,
+  news: News = :effect(:nothing),
+}
 
 pub type App {
   pub screen: Screen = :menu(0),
@@ -35,7 +41,7 @@ pub type App {
 }
   // There's a move for each turn that has passed, in this night and in each that undo has kept.
   claim @moves.size == @level.turns - @night.turns_left
-  claim every kept in @past { kept.moves.size == @level.turns - kept.night.turns_left }
+  claim every kept in @past { kept.moves.size == kept.level.turns - kept.night.turns_left }
 
 pub fn App.new(seed: u32) -> App {
   App { level: levels[0], night: levels[0].begin(seed), seeds: random.new(seed) }
@@ -67,9 +73,15 @@ pub fn App.restart(edit self) {
   claim if (old self).is_dusk() { identical(@past, old @past) } else { @undoes_to(old self) }
   claim @moves.is_empty()
 
-  dusk = @level.begin(@fresh_seed())
+  @begin_with_undo(@level_index, @level)
+}
+
+fn App.begin_with_undo(edit self, level_index: Size, take level: Level) {
+  dusk = level.begin(@fresh_seed())
   was_dusk = @is_dusk()
   before = Snapshot {
+    level_index: replace(edit @level_index, level_index),
+    level: replace(edit @level, level),
     night: replace(edit @night, dusk),
     moves: replace(edit @moves, []),
     news: replace(edit @news, :effect(:nothing)),
@@ -188,7 +200,8 @@ fn App.play(edit self, move: Move) {
 
   claim if @was_guided() { identical(@won_levels, old @won_levels) }
 
-  before = Frozen.of(Snapshot { night: @night, moves: @moves })
+  before =
+    Frozen.of(Snapshot { level_index: @level_index, level: @level, night: @night, moves: @moves })
   effect = @night.act(move.action)
   @news = :effect(effect)
   if not effect.takes_a_turn() { return }
@@ -203,6 +216,8 @@ pub fn App.undo(edit self) {
   claim if (old @past).is_empty() { identical(self, old self) } else { (old self).undoes_to(self) }
 
   before = @past.pop() else return
+  @level_index = before.level_index
+  @level = before.level
   @night = before.night
   @moves = before.moves
   @news = before.news
@@ -227,7 +242,9 @@ spec fn App.undoes_to(self, earlier: App) -> Bool {
 // Whether the latest snapshot is of `earlier`, and the others are those that it had.
 spec fn App.keeps_night_of(self, earlier: App) -> Bool {
   latest = @past.last() else return false
-  identical(latest.night, earlier.night)
+  latest.level_index == earlier.level_index
+    and identical(latest.level, earlier.level)
+    and identical(latest.night, earlier.night)
     and latest.moves == earlier.moves
     and identical(@past[..@past.size - 1], earlier.past[..])
 }
