@@ -14,7 +14,10 @@ pub type Screen =
   | garden
   | quit_question  // the garden, with that question in place of the news
 
-pub type News = effect(Effect) | guide_restarted
+pub type News = effect(Effect) | guide_restarted | no_such_garden
+
+// Which way to leaf through the gardens.
+pub type Way = next | previous
 
 // An action that took a turn.
 data Move { action: Action, is_guided: Bool }
@@ -36,7 +39,7 @@ pub type App {
   pub readonly night: Night,
   pub readonly news: News = :effect(:nothing),
   moves: List<Move> = [],             // since this night's dusk
-  past: List<Frozen<Snapshot>> = [],  // all in this garden, and back through any restarts
+  past: List<Frozen<Snapshot>> = [],  // back through any restarts and leafing
   seeds: random.Rng,
 }
   // There's a move for each turn that has passed, in this night and in each that undo has kept.
@@ -137,6 +140,18 @@ pub fn App.show_menu(edit self) { @screen = :menu(min(@level_index, more_gardens
 pub fn App.go_on(edit self) {
   next = @level_index + 1
   if next == levels.size or next == last_number { @show_menu() } else { @begin(next) }
+}
+
+// Opens the neighboring garden. Undo keeps a night that's under way, in case the key was a slip.
+pub fn App.leaf(edit self, way: Way) {
+  index = if way is :next { @level_index + 1 } else { @level_index - 1 }
+  if index < 0 or index >= last_number {
+    @news = :no_such_garden
+  } else if @night.outcome() is none {
+    @begin_with_undo(index, level_at(index))
+  } else {
+    @begin(index)
+  }
 }
 
 pub fn App.act(edit self, action: Action) {

@@ -100,6 +100,18 @@ test "taking back a restart brings back the old night's ties" (seed: u32, waits:
   expect app.dancer_at_dawn() == unslipped.dancer_at_dawn()
 }
 
+test "ties fall differently each time that a garden is leafed to" {
+  var app = App(0), ends = Set<Cell>()
+  app.begin(canal)
+  for _ in 0..16 {
+    app.leaf(:next)
+    app.leaf(:previous)
+    ends.add(app.dancer_at_dawn())
+  }
+
+  expect ends.size > 1
+}
+
 test "a garden is ticked only once it's won, and opening it after the end begins again" {
   var app = App(0)
   is_won = each(true, false)

@@ -21,6 +21,8 @@ const min_columns = 80
 const min_rows = 24
 const sidebar_columns = 22
 
+const garden_refusal = "There's no such garden."
+
 // This runs again after every key, so change the state only inside a handler.
 pub fn show(edit app: App) {
   ui.column(height: :fill, style: night_sky, () => ui.with_size((columns, rows) => {
@@ -102,7 +104,7 @@ fn question_screen(edit app: App, typed: Answer) {
     align: :center,
   )
   ui.label("An empty answer opens garden {app.suggested_number()}.", style: muted, align: :center)
-  refusal = if typed.follows_refusal { "There's no such garden." } else { "" }
+  refusal = if typed.follows_refusal { garden_refusal } else { "" }
   ui.label(refusal, style: bad_news, align: :center)
   ui.spacer()
   ui.label("0-9 type  backspace erase  enter play  esc menu  q quit", style: muted, align: :center)
@@ -165,6 +167,8 @@ fn play_keys(edit app: App) {
   if ui.is_pressed(:char('u')) { app.undo() }
   if ui.is_pressed(:char('r')) { app.restart() }
   if ui.is_pressed(:char('g')) { app.ask_guide() }
+  if ui.is_pressed(:char('n')) { app.leaf(:next) }
+  if ui.is_pressed(:char('p')) { app.leaf(:previous) }
   if ui.is_pressed(:char('q')) { app.screen = :quit_question }
   if ui.is_pressed(:escape) or ui.is_pressed(:char('?')) { app.show_menu() }
   if app.night.outcome() == :won and ui.is_pressed(:enter) { app.go_on() }
@@ -256,6 +260,7 @@ fn describe_news(news: News) -> Text {
   match news {
     :effect(effect) => describe(effect)
     :guide_restarted => "The guide starts from dusk. Press g again, or u to go back."
+    :no_such_garden => garden_refusal
   }
 }
 

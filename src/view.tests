@@ -206,7 +206,7 @@ test "the whole tour can be played from the keyboard" {
 }
 
 test "no keys break the screen" (seed: u32, choices: [u8; 30]) {
-  keys = ["h", "j", "k", "l", "w", "a", "s", "d", " ", "u", "r", "g", "\r", "?", "\x1b[B"]
+  keys = ["h", "j", "k", "l", "w", "a", "s", "d", " ", "u", "r", "g", "n", "p", "\r", "?", "\x1b[B"]
   var app = App(seed)
   app.begin(seed % levels.size)
   screen = app.type_in(choices.map(choice => keys[choice % keys.size]).join(""))
@@ -531,4 +531,142 @@ test "a night of the tour outlasts a refusal and Esc, which leaves More gardens 
   _ = app.type_in("\rdj?{more_gardens}0\r{escape}")
   expect app.screen == :menu(10)
   expect app.type_in("\r1\r") == screen_after("dj")
+}
+
+// A fresh run, in which that number has been given at "Which garden".
+fn app_in(number: Int) -> App {
+  var app = App(0)
+  _ = app.type_in("{more_gardens}{number}\r")
+  app
+}
+
+fn dusk_screen(number: Int) -> Text { screen_after_answer("{number}\r") }
+
+fn shows_garden(screen: Str, title: Str, par: Int, dawn: Int) -> Bool {
+  lines = screen.lines()
+  lines[0].trim() == title
+    and lines.any(line => line.ends_with(" Par {par}"))
+    and screen.contains("Dawn in {dawn} turns")
+}
+
+test "n and p open the next and the previous garden, as the menu would" {
+  var app = app_in(1)
+  second = app.type_in("n")
+  expect shows_garden(second, "2. The Gateposts", par: 9, dawn: 30)
+  expect second == screen_after("?\x1b[B\r")
+  expect shows_garden(app.type_in("p"), "1. The Lion's Walk", par: 12, dawn: 30)
+}
+
+test "the tour and the grown gardens are one row, and the menu follows" {
+  (from, key, title, par, dawn, row) =
+    each((10, "n", "11. A Wild Garden", 11, 22, 10), (11, "p", "10. The Grand Parterre", 14, 72, 9))
+
+  var app = app_in(from)
+  expect shows_garden(app.type_in(key), title, par, dawn)
+  expect app.type_in(escape).contains("More gardens") and app.screen == :menu(row)
+}
+
+test "a garden that's leafed to has its own statues, par and walk" {
+  var app = app_in(98)
+  hundredth = app.type_in("nn")
+  expect shows_garden(hundredth, "100. A Wild Garden", par: 15, dawn: 30)
+  expect hundredth == dusk_screen(100) and app.night.garden.statues.size == 3
+  expect shows_garden(app.type_in("p"), "99. A Wild Garden", par: 10, dawn: 20)
+  expect app.night.garden.statues.size == 2
+  expect app.type_in("g".repeat(10)).contains(helped_win)
+  expect app.type_in(escape).contains("More gardens, 0 ticked") and app.screen == :menu(10)
+}
+
+test "the row doesn't wrap round, and a refusal takes no turn and adds no step to undo" {
+  (number, key, dawn) = each((1, "p", 30), (999, "n", 18))
+  var app = app_in(number)
+  dusk = app.type_in("")
+  refused = app.type_in(key)
+  expect refused.contains(no_such_garden) and refused.contains("Dawn in {dawn} turns")
+  expect above_news(refused) == above_news(dusk)
+
+  after_one = app.type_in("g")
+  expect above_news(app.type_in(key)) == above_news(after_one)
+  expect app.type_in("u") == dusk
+}
+
+test "a refusal is news, which gives way to a move or to the night's end" {
+  var app = app_in(1)
+  expect app.type_in("pd") == screen_after("d")
+  won = app.type_in("jjlljllkkak")
+  expect won.contains("home in 12 turns") and app.type_in("p") == won
+  lost = app.type_in("r{" ".repeat(30)}")
+  expect lost.contains("Dawn breaks") and app.type_in("p") == lost
+}
+
+test "leafing from a win and back leaves just its tick" {
+  var app = app_in(1)
+  expect app.type_in("djjlljllkkakn") == dusk_screen(2)
+  expect app.type_in("p") == dusk_screen(1)
+  menu = app.type_in(escape)
+  expect menu.contains("✓  1. ") and menu.count("✓") == 1 and menu.contains("0 ticked")
+}
+
+test "n goes on from a lost night, without a tick" {
+  var app = app_in(2)
+  expect app.type_in(" ".repeat(30)).contains("Dawn breaks")
+  third = app.type_in("n")
+  expect third == dusk_screen(3) and app.won_levels.is_empty()
+  expect third.contains("3. The Bishop's Lawn") and third.contains("Par 8")
+}
+
+test "n goes on from a win with help in garden 10, without a tick" {
+  var app = app_in(10)
+  expect app.type_in("g".repeat(14)).contains(helped_win)
+  expect app.type_in("n") == dusk_screen(11) and app.won_levels.is_empty()
+}
+
+test "n and p don't leaf as capitals, with Ctrl, in a paste or at the question before quitting" {
+  number = each(1, 2)
+  var app = app_in(number)
+  keys = each("N", "P", "\x0e", "\x10", "\x1b[200~n\x1b[201~", "qn", "qp")
+  expect app.type_in(keys) == dusk_screen(number)
+}
+
+test "n and p do nothing in the menu, at Which garden, or while the terminal is too small" {
+  key = each("n", "p")
+  var app = app_in(2)
+  expect app.type_in(key, size: each((79, 24), (80, 23))).contains("enlarge")
+  expect app.type_in("") == dusk_screen(2)
+
+  menu = app.type_in(escape)
+  expect app.type_in(key) == menu and app.screen == :menu(1) and app.level_index == 1
+  expect app.type_in("{more_gardens}1n2p\r") == dusk_screen(12)
+}
+
+test "in mid-night n and p open a garden at dusk, even the one that was just left" {
+  (keys, number) = each(("n", 3), ("p", 1), ("np", 2), ("pn", 2))
+  expect screen_after("kk{keys}", level_index: 1) == dusk_screen(number)
+}
+
+test "u brings back a night that was leafed away from, with its news and its undos" {
+  keys = "djrdl{each("n", "nnn", "np", "npp", "nr", "nku", "nknuu")}u"
+  expect screen_after(keys) == screen_after("dl")
+  expect screen_after("{keys}u") == screen_after("")
+  expect screen_after("{keys}uu") == screen_after("dj")
+}
+
+test "a restart can still be taken back after leafing" {
+  expect screen_after("dk{each("r", "g")}nu") == screen_after("dk")
+}
+
+test "a night that's brought back keeps its help, and ticks only its own garden" {
+  is_helped = each(true, false)
+  var app = app_in(11)
+  walk = keys_for(app.level.walk)
+  first = if is_helped { "g" } else { walk[..1] }
+  won = app.type_in("{first}{each("n", "p")}u{walk[1..]}")
+  expect won.contains(if is_helped { helped_win } else { "home in 11 turns (par 11)" })
+  expect app.won_levels.keys() == if is_helped { [] } else { [10] }
+  expect app.type_in("r") == dusk_screen(11)
+}
+
+test "leafing from a fresh dusk, or from a night that has ended, leaves nothing to undo" {
+  keys = each(Text(""), "l", "djjlljllkkak", " ".repeat(30))
+  expect screen_after("{keys}nu") == dusk_screen(2)
 }
