@@ -211,6 +211,11 @@ fn sidebar(night: Night, par: Size) {
   key_line(" , ", picture.lamplit_style, "lit but unseen")
   key_line("░░░", picture.shade_style, "could be here")
   key_line("╘═╛", strong, "pedestal")
+
+  // The line of keys under the map has no room for these.
+  ui.label("")
+  ui.label("n next garden", style: muted)
+  ui.label("p previous garden", style: muted)
 }
 
 fn figure_line(figure: Figure, text: Str) {

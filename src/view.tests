@@ -670,3 +670,15 @@ test "leafing from a fresh dusk, or from a night that has ended, leaves nothing 
   keys = each(Text(""), "l", "djjlljllkkak", " ".repeat(30))
   expect screen_after("{keys}nu") == dusk_screen(2)
 }
+
+test "the garden's screen names every key, and fits 80 by 24" {
+  screen = dusk_screen(each(1, 2, 3, 4, 5, 6, 7, 8, 9, 10, 11, 100, 999))
+  lines = screen.lines()
+  expect lines[23]
+    == "arrows walk  wasd look  space wait  u undo  r restart  g guide  esc menu  q quit"
+  for words in ["╘═╛ pedestal", "n next garden", "p previous garden"] {
+    expect lines.any(line => line.ends_with(" {words}"))
+  }
+
+  expect not screen.contains("…")
+}
