@@ -46,6 +46,12 @@ pub type App {
   claim @moves.size == @level.turns - @night.turns_left
   claim every kept in @past { kept.moves.size == kept.level.turns - kept.night.turns_left }
 
+  // The open garden is one of 1 to 999, and is the one that its number gives, even after an undo.
+  claim @level_index < 999 and identical(@level, level_at(@level_index))
+  claim every kept in @past {
+    kept.level_index < 999 and identical(kept.level, level_at(kept.level_index))
+  }
+
 pub fn App.new(seed: u32) -> App {
   App { level: levels[0], night: levels[0].begin(seed), seeds: random.new(seed) }
 }
@@ -80,6 +86,8 @@ pub fn App.restart(edit self) {
 }
 
 fn App.begin_with_undo(edit self, level_index: Size, take level: Level) {
+  proved require level_index < last_number and identical(level, level_at(level_index))
+
   dusk = level.begin(@fresh_seed())
   was_dusk = @is_dusk()
   before = Snapshot {
@@ -144,6 +152,22 @@ pub fn App.go_on(edit self) {
 
 // Opens the neighboring garden. Undo keeps a night that's under way, in case the key was a slip.
 pub fn App.leaf(edit self, way: Way) {
+  // It goes to the dusk of the very next number. Past either end, it only says that there's none.
+  claim if way is :next and old @level_index + 1 < 999 {
+    @level_index == old @level_index + 1 and @moves.is_empty()
+  } else if way is :previous and old @level_index + 1 > 1 {
+    @level_index == old @level_index - 1 and @moves.is_empty()
+  } else {
+    identical(self, App { ..old self, news: :no_such_garden })
+  }
+
+  claim identical(@won_levels, old @won_levels)
+
+  // It never costs a night that's under way, even if the key repeats.
+  claim if @level_index != old @level_index and (old @night).outcome() is none {
+    if (old @moves).is_empty() { identical(@past, old @past) } else { @undoes_to(old self) }
+  }
+
   index = if way is :next { @level_index + 1 } else { @level_index - 1 }
   if index < 0 or index >= last_number {
     @news = :no_such_garden
