@@ -55,6 +55,15 @@ fn main() {
   terminal.add("g".repeat(10).bytes)
   wait_for(terminal, edit screen, "Every statue is home, with help.")
 
+  // Leaf away from it in mid-night, and take that back.
+  terminal.add("un".bytes)
+  wait_for(terminal, edit screen, "488. A Wild Garden")
+  terminal.add("pp".bytes)
+  wait_for(terminal, edit screen, "486. A Wild Garden")
+  terminal.add("u".bytes)
+  wait_for(terminal, edit screen, "487. A Wild Garden")
+  wait_for(terminal, edit screen, "Dawn in 11 turns")
+
   terminal.add("q".bytes)
   wait_for(terminal, edit screen, "Quit?")
   terminal.add("y".bytes)
