@@ -17,7 +17,8 @@ It needs a UTF-8 terminal of at least 80 by 24, and looks best in 256 colors. It
 | `w` `a` `s` `d` | turn to look north, west, south or east |
 | space or `.` | wait |
 | `r` | restart the garden |
-| `u` | undo a turn, or a restart |
+| `n` `p` | go to the next garden, or the previous one |
+| `u` | undo a turn, a restart, or an `n` or `p` in mid-night |
 | `g` | ask the guide for a move |
 | Esc or `?` | show the rules and the list of gardens |
 | `q` | quit. In a garden it asks first: `y` quits, and any other key plays on |
@@ -53,6 +54,10 @@ Gardens 11 to 999 are grown from their numbers, so each is the same in every run
 statues up to 99, and then three. Par is 8 to 16, and dawn is twice par. They have no shortcuts: even
 with luck, you can't win in under 8 turns, or within par without turning, or by only waiting.
 
+From any garden, `n` and `p` leaf through all 999 in order, whether you've won or not. The row doesn't
+wrap round. Each garden opens at dusk. If you leave in mid-night, `u` at the new dusk brings your
+night back, however many gardens you've leafed past.
+
 ## What's proved
 
 These hold for any garden, in every turn that finishes. Indexes and overflow are checked at run time.
@@ -81,6 +86,11 @@ is laid out, including each statue's gait and which way the compass points.
   restarts, it keeps the old night for `u`.
 - A turn ticks the garden just if it wins, and the guide made none of that night's turns. Undone turns
   aren't counted. That `g` makes the walk's next move is only tested.
+- `n` and `p` open the garden with the very next or previous number, with all of its turns left, and
+  never add or remove a tick. Past 1 or 999 they change nothing but the news. The open garden is
+  always one of those 999, and the one that its number gives, even after an undo.
+- If `n` or `p` leaves a night after dusk and before its end, it keeps that night, its garden and all
+  of its undos for `u`. Leafing on from a dusk leaves the undos as they were.
 
 Each time that a garden is grown, it has to pass two checks, or another is tried in its place. It's
 proved that a garden which passes them has these properties, with the statues moving by the rule
@@ -112,6 +122,8 @@ src/plain.tests has a slow, plain version of the rules, which several of these c
   nobody starts on a pedestal, and its walk wins real nights. No two are alike, and a fingerprint
   shows that no garden or walk has changed.
 - While the map is shown, no one key but Ctrl-C costs a night that's under way.
+- A garden that's leafed to looks just as it does from "Which garden", and the menu follows it. `n`
+  and `p` leaf only from the map.
 - Reading a garden's plan, the keys, the question before quitting, the menu, choosing a garden by
   its number, undoing a turn, and putting the terminal back.
 
