@@ -80,7 +80,7 @@ fn level_at(index: Size) -> Level {
 pub fn App.restart(edit self) {
   // Undo loses nothing, and gains the night as it stood, unless that had only just begun.
   claim if (old self).is_dusk() { identical(@past, old @past) } else { @undoes_to(old self) }
-  claim @moves.is_empty()
+  claim @moves.is_empty() and @level_index == old @level_index
 
   @begin_with_undo(@level_index, @level)
 }
