@@ -61,8 +61,13 @@ night back, however many gardens you've leafed past.
 ## What's proved
 
 These hold for any garden, in every turn that finishes. Indexes and overflow are checked at run time.
-The proofs take two things as given, which are only tested: which cells she sees, and how the garden
-is laid out, including each statue's gait and which way the compass points.
+The proofs take three things as given, which are only tested:
+
+- which cells the gardener sees
+- how a garden is laid out, including each statue's gait and which way the compass points
+- that a garden's number leads to the right map, when you open it, restart it or leaf to it
+
+The rules of a night:
 
 - No statue moves out of, into or over a cell that she sees, directly or in a pool. A bishop never
   brushes a lawn, pool or lamp that she sees.
@@ -80,28 +85,32 @@ is laid out, including each statue's gait and which way the compass points.
   it, and a bump names the statue that's really there.
 - A night is won exactly when every statue is on its own pedestal, and otherwise lost exactly when
   no turns are left. No move changes a night that has ended.
-- A restart after dusk keeps the old night and all of its undos, and an undo brings back exactly what
-  was last kept. A restart at dusk adds no step to undo. Telling that it's dusk is only tested.
+
+Undo, the guide, ticks and leafing:
+
+- An undo brings back exactly the night that was last kept, in its own garden.
+- A restart after dusk keeps the old night and all of its undos for `u`. A restart at dusk adds no
+  step to undo. That it tells the two apart rightly is only tested.
 - `g` never adds or removes a tick, and does nothing once the night is won. If it takes a turn or
-  restarts, it keeps the old night for `u`.
-- A turn ticks the garden just if it wins, and the guide made none of that night's turns. Undone turns
-  aren't counted. That `g` makes the walk's next move is only tested.
-- `n` and `p` open the garden with the very next or previous number, with all of its turns left, and
-  never add or remove a tick. Past 1 or 999 they change nothing but the news. The open garden is
-  always one of those 999, and the one that its number gives, even after an undo.
-- If `n` or `p` leaves a night after dusk and before its end, it keeps that night, its garden and all
-  of its undos for `u`. Leafing on from a dusk leaves the undos as they were.
+  restarts, it keeps the old night for `u`. That it makes the walk's next move is only tested.
+- A turn ticks the garden exactly when it wins without help. Any turn that `g` made in that night is
+  help, unless you undid it. That your own turns never count as help is only tested.
+- `n` and `p` go to the very next or previous number, with all of that garden's turns left, and never
+  add or remove a tick. At either end of the row they change only the line under the map. The open
+  garden's number is always 1 to 999.
+- If you press `n` or `p` in mid-night, that night and all of its undos are kept for `u`. Leafing on
+  before you've taken another turn leaves the undos as they were.
 
 Each time that a garden is grown, it has to pass two checks, or another is tried in its place. It's
-proved that a garden which passes them has these properties, with the statues moving by the rule
+proved that a garden which passes them has these properties, with the statues moving by the rules
 above:
 
 - However the ties fall, each move of its walk takes a turn, and just the last one wins.
-- It has none of the three shortcuts.
+- It has none of the three shortcuts that "More gardens" lists.
+- Its par is 8 to 16, and dawn is twice par.
 
-It's also proved that par is 8 to 16, and dawn is twice par. The checks have their own version of
-the gardener's moves and of how a night starts. That those match the game's is only tested, and so
-is that every number finds a garden which passes.
+The checks have their own version of the gardener's moves and of how a night starts. That those
+match the game's is only tested, and so is that every number finds a garden which passes.
 
 ## What's only tested
 
@@ -121,7 +130,8 @@ src/plain.tests has a slow, plain version of the rules, which several of these c
 - test/every_garden.stet grows all of 11 to 999. Each has its statues, hedges and a pool or a lamp,
   nobody starts on a pedestal, and its walk wins real nights. No two are alike, and a fingerprint
   shows that no garden or walk has changed.
-- While the map is shown, no one key but Ctrl-C costs a night that's under way.
+- While the map is shown, no one key but Ctrl-C costs a night that's under way. The test leaves out
+  keys held with Alt, and Alt-q does quit without asking (see REVIEWS.md).
 - A garden that's leafed to looks just as it does from "Which garden", and the menu follows it. `n`
   and `p` leaf only from the map.
 - Reading a garden's plan, the keys, the question before quitting, the menu, choosing a garden by
