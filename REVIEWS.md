@@ -40,3 +40,44 @@ These follow the tickets or NOTES.md, but could hurt a player.
    leaps from (3, 5) to (5, 6), while (5, 5) is in sight. A statue as wide as a cell would clip that
    cell's corner, and SPEC.md says that none moves "while any part of it is visible". NOTES.md counts
    only the two cells that she leaps over. Changing that could change the walks and grown gardens.
+
+## 2027-01-08, a second review, at a1eb311
+
+The code hasn't changed since the review above, so its Alt-q bug is still open.
+
+### What I tried
+All of it was in the built program, on a terminal.
+
+- Leafing through all 999 gardens in one sitting, and winning each by `g` and then by hand. Each
+  opened within 0.3 s and fitted 80 by 24, and the menu ended with every tick.
+- A separate solver, on the maps and walks as the screen showed them. All 999 walks win however the
+  ties fall, no grown garden has any of the three shortcuts, and no two are alike, even mirrored.
+- About 12,000 random keys, sent in bursts, across the menu, "Which garden", "Quit?", the guide,
+  restarts, leafing and undo. The garden, dawn, help and ticks agreed with a model after each burst.
+- Ctrl-Z, `bg` and `fg` with a resize between, four signals, pipes, and sizes from 2 by 2 to 500 by
+  200. The night outlasted the suspension and the resizing, and the terminal was always put back.
+- The menu and garden 10 in 256 colors, 16 and none, the keypad's Enter, and broken UTF-8.
+- 21,600 turns kept for undo in garden 10. That took 140 MB, and about 2 ms a key.
+- Holding `n` for ten seconds. The screen fell about a second behind, and so did Ctrl-C.
+
+### Bugs
+1. **At "Quit?", a letter held with Alt is also played.** It's slight, since `u` takes it back, and
+   is best mended together with Alt-q.
+   - Input: in garden 1 type `djq`, so that "Quit?" shows with dawn 28 turns off. Then press Alt-j,
+     Alt-r or Alt-n, on a terminal that sends Alt as the byte `1b` before the letter, as tmux does.
+   - Right answer: the question goes, and nothing else changes. NOTES.md says that any key but `y`
+     "only dismisses the question".
+   - What it did: the question went, but Alt-j also took a turn, Alt-r restarted the night, and Alt-n
+     opened garden 2.
+
+### For the owner to decide
+These follow the tickets or NOTES.md, but could hurt a player.
+
+1. **After a slipped `n`, going back by the menu loses the night.** In garden 1 type `djjn`, and
+   then `?`, Up, Enter. Garden 1 opens at dusk, and `u` does nothing. Going back by `p` also shows
+   dusk, though there `u` still works. Nothing on the screen says that a night is being kept for
+   `u`, as the guide's restart does.
+2. **Reading the rules after dawn loses every undo.** In garden 1 wait 30 times. The screen says
+   "Press u to undo". Press `?` and then Enter, which is the only way back to the map. It's dusk, and
+   `u` does nothing. Alt-Enter does the same in one key. An unfinished night that a restart had kept
+   goes too, as after `djjr` and thirty waits.
