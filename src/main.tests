@@ -2,6 +2,7 @@
 import sockets { FakeSignals }
 import system { FakeEnv, FakeLog, FakeStdin, FakeStdout }
 import unix { FakeTerminal }
+import extra/tui
 
 with Env = FakeEnv.new(),
   Log = FakeLog.new(),
@@ -53,4 +54,49 @@ test "the terminal is put back after SIGTERM" {
 test "it says so if there's no terminal" {
   Terminal.attached = false
   expect main() == 1 and Log.lines.any(line => line.contains("can't use the terminal"))
+}
+
+// All that a run draws, with a pause after each burst of keys. None of them may end it.
+fn drawn_by(bursts: [Text]) -> Text {
+  start = Stdout.out.size
+  for at, keys in bursts { Stdin.after(1s * (at + 1), keys) }
+  Stdin.after(1s * (bursts.size + 1), "\x03")
+  expect main() == 130
+  Stdout.out[start..].utf8_lossy()
+}
+
+const leave_full_screen = "\x1b[?1049l"
+
+fn screen_after(bursts: [Text]) -> Text {
+  var screen = tui.Pane.new(80, 24, 0)
+  _ = screen.push(drawn_by(bursts).cut_text(leave_full_screen).0)
+  screen.frame(0).text()
+}
+
+const escape = "\x1b"
+
+fn alt(key: Str) -> Text { "{escape}{key}" }
+
+test "a key held with Alt costs neither the night nor a tick" {
+  run_as_written()
+  keys = "\rdjjlljllkkak\r.."
+  slip = alt(each("q", "j", "r", "n", "\r"))
+  playing = screen_after([keys])
+  expect playing.contains("2. The Gateposts") and playing.contains("Dawn in 28 turns")
+  expect screen_after([keys, slip]) == playing
+  expect screen_after([keys, slip, escape, alt("q")]).contains("✓  1. ")
+}
+
+test "Esc by itself shows the menu, where q quits" {
+  run_as_written()
+  Stdin.after(1s, "\r..{escape}")
+  Stdin.after(1.1s, "q")
+  expect main() == 0
+}
+
+test "at the question before quitting, a key held with Alt only dismisses it" {
+  run_as_written()
+  playing = screen_after(["\rdj"])
+  expect playing.contains("Dawn in 28 turns")
+  expect screen_after(["\rdjq", alt(each("j", "r", "n", "q", "y"))]) == playing
 }
