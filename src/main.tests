@@ -3,6 +3,7 @@ import sockets { FakeSignals }
 import system { FakeEnv, FakeLog, FakeStdin, FakeStdout }
 import unix { FakeTerminal }
 import extra/tui
+import ./samples
 
 with Env = FakeEnv.new(),
   Log = FakeLog.new(),
@@ -99,4 +100,23 @@ test "at the question before quitting, a key held with Alt only dismisses it" {
   playing = screen_after(["\rdj"])
   expect playing.contains("Dawn in 28 turns")
   expect screen_after(["\rdjq", alt(each("j", "r", "n", "q", "y"))]) == playing
+}
+
+// No screen has a use for x, so it only dismisses "Quit?"
+test "on every screen, every key held with Alt does no more than x" {
+  run_as_written()
+  (opening, before_each) = each(
+    (Text("\x1b[B"), ""),        // the menu
+    ("\x1b[F\r4", ""),           // "Which garden"
+    ("\rdl", ""),                // a night that's under way, with news
+    ("\r{" ".repeat(30)}", ""),  // dawn
+    ("\rdjjlljllkkak", ""),      // a win
+    ("\rdj", "q"),               // "Quit?"
+  )
+
+  // Some terminals put Alt inside a key's own sequence, as for these arrows, Backspace and q.
+  held = samples.keyboard().map(key => alt(key))
+    + [alt("\x03"), "\x1b[1;3A", "\x1b[1;3B", "\x1b[127;3u", "\x1b[27;3;113~"]
+  expect drawn_by([opening] + held.map(key => "{before_each}{key}") + ["u"])
+    == drawn_by([opening] + held.map(_ => "{before_each}x") + ["u"])
 }

@@ -1,4 +1,4 @@
-// Gardens and walks for other tests to use.
+// Gardens, walks and keys for other tests to use.
 import random
 import ./garden { Garden }
 import ./night { Action }
@@ -42,4 +42,10 @@ pub fn actions_in(walk: Str) -> List<Action> {
     '.' => Action.wait
     else => panic("not an action")
   })
+}
+
+// Each ASCII key but Ctrl-C, the arrows, and a few of the other kinds.
+pub fn keyboard() -> List<Text> {
+  ascii = List.filled_by(128, code => "{Char(u8(code))}").filter(key => key != "\x03")
+  ascii + ["A", "B", "C", "D", "1;5A", "H", "Z", "3~", "15~"].map(end => "\x1b[{end}") + ["é"]
 }

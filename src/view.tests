@@ -222,12 +222,6 @@ fn App.is_ended_by(edit self, keys: Str, size: (Int, Int) = (80, 24)) -> Bool {
   session.has_quit()
 }
 
-// Each ASCII key but Ctrl-C, the arrows, and a few of the other kinds.
-fn keyboard() -> List<Text> {
-  ascii = List.filled_by(128, code => "{Char(u8(code))}").filter(key => key != "\x03")
-  ascii + ["A", "B", "C", "D", "1;5A", "H", "Z", "3~", "15~"].map(end => "\x1b[{end}") + ["é"]
-}
-
 test "q asks first, and only y quits" {
   var app = App(0)
   asking = app.type_in("\rdjq")
@@ -254,7 +248,7 @@ test "any other key only dismisses the question" {
   keys = each("dj", "l", "djjlljllkkak")  // no news, a hedge in the way, and a win
   var app = App(0)
   before = app.type_in("\r{keys}")
-  for key in keyboard().filter(key => key != "y") {
+  for key in samples.keyboard().filter(key => key != "y") {
     expect not app.is_ended_by("q{key}")
     expect app.type_in("") == before
   }
@@ -321,7 +315,7 @@ fn Night.is_like(self, other: Night) -> Bool {
 test "no one key costs a night that's under way" {
   var playing = App(0)
   _ = playing.type_in("\r{each("", "djr")}{each(Text("dj"), "djjlljllk", " ".repeat(28))}k")
-  for key in keyboard() {
+  for key in samples.keyboard() {
     var app = copy playing
     expect not app.is_ended_by(key)
 
@@ -467,7 +461,7 @@ test "an answer can name a garden of the tour" {
 test "at the question, q quits, and keys that mean nothing there are ignored" {
   var app = App(0)
   asking = app.type_in("{more_gardens}4")
-  for key in keyboard() + ["٣"] {
+  for key in samples.keyboard() + ["٣"] {
     if "0123456789q\r\n\x08{backspace}{escape}".contains(key) { continue }
     expect not app.is_ended_by(key) and app.type_in("") == asking
   }
