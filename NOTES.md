@@ -25,6 +25,7 @@
 12. `n` and `p` go through the gardens in the order of their numbers, skipping none, and never open
     one outside 1 to 999.
 13. `n` and `p` never add a tick or remove one.
+14. A key held with Alt does nothing but dismiss "Quit?".
 
 ## Other rules that a player would notice
 - Her gaze is a quarter circle. A cell is seen if any sliver of it is, and statues hide nothing.
@@ -56,7 +57,8 @@
   Opening another garden doesn't ask first. A night begun by Enter has nothing before it to undo.
 - In a garden, `q` asks first, with the map still shown, even once the night has ended. `y` quits,
   and any other key, even `q`, `Y` or Ctrl-Z, only dismisses the question. In the menu, at "Which
-  garden", or when the terminal is too small, `q` quits at once. Ctrl-C always does.
+  garden", or when the terminal is too small, `q` quits at once. Ctrl-C always does, unless it's
+  held with Alt.
 - `r` restarts at once, with fresh ties. Undoing at the new night's dusk brings back the old night
   exactly as it stood, even an ended one, and further undos go on back through it. An `r` at dusk
   adds no step to undo.

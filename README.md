@@ -23,6 +23,10 @@ It needs a UTF-8 terminal of at least 80 by 24, and looks best in 256 colors. It
 | Esc or `?` | show the rules and the list of gardens |
 | `q` | quit. In a garden it asks first: `y` quits, and any other key plays on |
 
+A key held with Alt does nothing, except that it dismisses "Quit?". A terminal sends Alt as an Esc
+before the key, so Esc followed at once by another key is taken as Alt. At once means within 50 ms,
+or while the game is still busy with earlier keys.
+
 After each of your moves, each unseen statue takes one stride toward you. Lions step straight,
 bishops step diagonally, and dancers leap like knights. You see what's ahead of you, if your lantern
 or a lamp lights it and no hedge hides it. A pool also shows what's behind you or round a corner.
@@ -130,8 +134,8 @@ src/plain.tests has a slow, plain version of the rules, which several of these c
 - test/every_garden.stet grows all of 11 to 999. Each has its statues, hedges and a pool or a lamp,
   nobody starts on a pedestal, and its walk wins real nights. No two are alike, and a fingerprint
   shows that no garden or walk has changed.
-- While the map is shown, no one key but Ctrl-C costs a night that's under way. The test leaves out
-  keys held with Alt, and Alt-q does quit without asking (see REVIEWS.md).
+- While the map is shown, no one key but Ctrl-C costs a night that's under way.
+- On every screen, a key held with Alt does nothing but dismiss "Quit?".
 - A garden that's leafed to looks just as it does from "Which garden", and the menu follows it. `n`
   and `p` leaf only from the map.
 - Reading a garden's plan, the keys, the question before quitting, the menu, choosing a garden by

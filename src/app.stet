@@ -14,6 +14,9 @@ pub type Screen =
   | garden
   | quit_question  // the garden, with that question in place of the news
 
+// When Esc was pressed, and on which screen.
+pub data Escape { time: Duration, screen: Screen }
+
 pub type News = effect(Effect) | guide_restarted | no_such_garden
 
 // Which way to leaf through the gardens.
@@ -33,6 +36,7 @@ data Snapshot {
 
 pub type App {
   pub screen: Screen = :menu(0),
+  pub last_escape: Escape? = none,  // until the next key
   pub readonly won_levels: Set<Size> = Set(),
   pub readonly level_index: Size = 0,  // one less than the garden's number
   pub readonly level: Level,           // kept, so that a restart needn't grow it again

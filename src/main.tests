@@ -95,6 +95,11 @@ test "Esc by itself shows the menu, where q quits" {
   expect main() == 0
 }
 
+test "two Escs with a pause between them are two keys" {
+  run_as_written()
+  expect screen_after(["\rdjq", escape, escape]) == screen_after(["\rdj?"])
+}
+
 test "at the question before quitting, a key held with Alt only dismisses it" {
   run_as_written()
   playing = screen_after(["\rdj"])
@@ -117,6 +122,6 @@ test "on every screen, every key held with Alt does no more than x" {
   // Some terminals put Alt inside a key's own sequence, as for these arrows, Backspace and q.
   held = samples.keyboard().map(key => alt(key))
     + [alt("\x03"), "\x1b[1;3A", "\x1b[1;3B", "\x1b[127;3u", "\x1b[27;3;113~"]
-  expect drawn_by([opening] + held.map(key => "{before_each}{key}") + ["u"])
-    == drawn_by([opening] + held.map(_ => "{before_each}x") + ["u"])
+  expect drawn_by([opening] + held.flat_map(key => [Text(before_each), key]) + ["u"])
+    == drawn_by([opening] + held.flat_map(_ => [Text(before_each), "x"]) + ["u"])
 }

@@ -2,7 +2,7 @@
 import extra/term_ui as ui
 import extra/tui { Key, Run, Style }
 import ./answer { Answer }
-import ./app { App, News, more_gardens_row }
+import ./app { App, Escape, News, more_gardens_row }
 import ./gait { Gait }
 import ./garden { Figure }
 import ./controls { action_for }
@@ -31,6 +31,7 @@ pub fn show(edit app: App) {
       ui.text("Please enlarge the terminal to {min_columns} by {min_rows}, or press q to quit.")
       if ui.is_pressed(:char('q')) { ui.quit() }
     } else {
+      alt_keys(edit app)
       match app.screen {
         :menu(selected) => menu_screen(edit app, selected)
         :garden_question(typed) => question_screen(edit app, typed)
@@ -38,6 +39,27 @@ pub fn show(edit app: App) {
       }
     }
   }))
+}
+
+// Takes each key that's held with Alt, before any screen can act on it.
+fn alt_keys(edit app: App) {
+  ui.intercept_keys(event => {
+    previous = app.last_escape.take()
+    :key(key, mods) = event else return false
+    if previous is some(escape) and escape.time == ui.elapsed() {
+      // Alt-Esc arrives as two plain keys at the same instant, so the second takes back the first.
+      app.screen = escape.screen
+    } else if not mods.has_alt {
+      if key is :escape {
+        app.last_escape = Escape { time: ui.elapsed(), screen: app.screen }
+      }
+
+      return false
+    }
+
+    if app.screen is :quit_question { app.screen = :garden }
+    true
+  })
 }
 
 const rules: List<Text> = [

@@ -4,10 +4,17 @@ import ./plain
 import ./samples
 import ./tour { levels }
 
+// A session in which these keys come all at once, a second after any Esc before them.
+fn App.session_with(self, keys: Str, size: (Int, Int)) -> ui.Session {
+  var session = ui.Session.new(size)
+  if @last_escape is some(last) { session.advance(last.time + 1s) }
+  session.send_keys(keys)
+  session
+}
+
 // Returns the text on the screen after these keys are typed.
 fn App.type_in(edit self, keys: Str, size: (Int, Int) = (80, 24)) -> Text {
-  var session = ui.Session.new(size)
-  session.send_keys(keys, uses_alt: false)
+  var session = @session_with(keys, size)
   session.render((edit provider) => with ui.View = edit provider { show(edit self) }).text()
 }
 
@@ -181,8 +188,10 @@ test "the menu gives the bishop's rule, and still fits 80 by 24" {
 }
 
 test "reading the rules doesn't lose the night, and enter doesn't skip it" {
-  expect screen_after("j{each(escape, "?")}\r\r", level_index: 3)
-    == screen_after("j", level_index: 3)
+  var app = App(0)
+  app.begin(3)
+  expect app.type_in("j{each(escape, "?")}").contains("Gardens")
+  expect app.type_in("\r\r") == screen_after("j", level_index: 3)
 }
 
 fn keys_for(walk: [Action]) -> Text {
@@ -216,8 +225,7 @@ test "no keys break the screen" (seed: u32, choices: [u8; 30]) {
 const question = "Quit? Press y to quit, or any other key to play on."
 
 fn App.is_ended_by(edit self, keys: Str, size: (Int, Int) = (80, 24)) -> Bool {
-  var session = ui.Session.new(size)
-  session.send_keys(keys, uses_alt: false)
+  var session = @session_with(keys, size)
   _ = session.render((edit provider) => with ui.View = edit provider { show(edit self) })
   session.has_quit()
 }
@@ -260,6 +268,15 @@ test "q quits at once in the menu, or when the terminal is too small" {
   expect not app.is_ended_by(keys)
   expect not app.is_ended_by("y", size)
   expect app.is_ended_by("q", size)
+}
+
+test "a key held with Alt does nothing while the terminal is too small" {
+  var app = App(0)
+  before = app.type_in(each("", "\rdj", "\rdjq"))
+  for key in samples.keyboard() {
+    expect not app.is_ended_by("{escape}{key}", size: (79, 24))
+    expect app.type_in("") == before
+  }
 }
 
 test "u takes back a restart, and then goes on back through the old night" {
