@@ -693,3 +693,29 @@ test "the garden's screen names every key, and fits 80 by 24" {
 
   expect not screen.contains("…")
 }
+
+test "an empty answer goes back to the night in a grown garden" {
+  var app = app_in(437)
+  playing = app.type_in("..")
+  _ = app.type_in(escape)
+  asking = app.type_in("\r")
+  expect asking.contains("An empty answer goes back to garden 437.")
+  expect not asking.contains("opens garden")
+  expect app.type_in("\r") == playing and playing.contains("Dawn in 20 turns")
+  expect app.type_in("u").contains("Dawn in 21 turns")
+}
+
+test "an empty answer goes back to a grown garden's dusk" {
+  var app = app_in(437)
+  _ = app.type_in("n{escape}")
+  dusk = app.type_in("\r\r")
+  expect dusk == dusk_screen(438) and shows_garden(dusk, "438. A Wild Garden", par: 10, dawn: 20)
+}
+
+test "after a win in a grown garden, an empty answer opens the lowest without a tick" {
+  var app = app_in(437)
+  expect app.type_in("jhlhaw.skwh").contains("Every statue is home")
+  _ = app.type_in(escape)
+  expect app.type_in("\r").contains("An empty answer opens garden 11.")
+  expect app.type_in("\r") == dusk_screen(11) and app.type_in("u") == dusk_screen(11)
+}
