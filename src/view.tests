@@ -719,3 +719,19 @@ test "after a win in a grown garden, an empty answer opens the lowest without a 
   expect app.type_in("\r").contains("An empty answer opens garden 11.")
   expect app.type_in("\r") == dusk_screen(11) and app.type_in("u") == dusk_screen(11)
 }
+
+const thirty_waits = ".".repeat(30)
+
+test "choosing the open garden goes back to a night that dawn has ended" {
+  (number, back) =
+    each((1, Text("?\r")), (1, "?{more_gardens}1\r"), (437, "?\r437\r"), (437, "?\r\r"))
+
+  var app = app_in(number)
+  dawn = app.type_in(thirty_waits)
+  expect dawn.contains("Dawn breaks") and app.type_in(back) == dawn
+  expect app.type_in("u").contains("Dawn in 1 turn")
+}
+
+test "a restart can still be taken back after dawn and reading the rules" {
+  expect screen_after("djjr{thirty_waits}?\r{"u".repeat(31)}") == screen_after("djj")
+}
