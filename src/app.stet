@@ -120,10 +120,16 @@ pub fn App.open(edit self, level_index: Size) {
 }
 
 pub fn App.choose_row(edit self, row: Size) {
+  claim if row < 10 and row == old @level_index { @resumes_unless_won(old self) }
+
   if row == more_gardens_row { @screen = :garden_question(Answer()) } else { @open(row) }
 }
 
 pub fn App.submit(edit self, typed: Answer) {
+  // The open garden's number leads back to its night, and in a grown garden so does no number.
+  claim if typed.number() == old @level_index + 1 { @resumes_unless_won(old self) }
+  claim if typed.number() is none and old @level_index >= 10 { @resumes_unless_won(old self) }
+
   number = typed.number() else @suggested_number()
   if 1 <= number <= last_number {
     @open(number - 1)
@@ -268,6 +274,11 @@ pub fn App.undo(edit self) {
 
 spec fn App.was_guided(self) -> Bool {
   any move in @moves { move.is_guided }
+}
+
+// Whether it shows the map with all else as it was in `earlier`, or else that night was won.
+spec fn App.resumes_unless_won(self, earlier: App) -> Bool {
+  earlier.night.outcome() == :won or identical(self, App { ..earlier, screen: :garden })
 }
 
 // Whether no turn has passed since `earlier`, and there's the same to undo.
