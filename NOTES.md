@@ -53,8 +53,7 @@
   none, and tells her which statue it was. Turning the way that she already faces does nothing.
 - Ties fall at random in each new night. After an undo, the same move has the same result, but the
   map forgets what that move showed her.
-- From the menu, Enter goes back to the night that's under way. If it has ended, a new one begins.
-  Opening another garden doesn't ask first. A night begun by Enter has nothing before it to undo.
+- Opening another garden doesn't ask first. A night begun by Enter has nothing before it to undo.
 - In a garden, `q` asks first, with the map still shown, even once the night has ended. `y` quits,
   and any other key, even `q`, `Y` or Ctrl-Z, only dismisses the question. In the menu, at "Which
   garden", or when the terminal is too small, `q` quits at once. Ctrl-C always does, unless it's

@@ -51,7 +51,8 @@ in which the guide made any turn that you didn't undo earns no tick in the menu,
 
 "More gardens" in the menu counts the grown gardens that you've ticked, and Enter there asks for a
 number from 1 to 999. Type up to three digits and press Enter. Backspace erases one, Esc goes back
-and `q` quits. An empty answer means the lowest grown garden without a tick, or 11 if all have one.
+and `q` quits. While the open garden is a grown one and its night isn't won, an empty answer goes
+back to that night. Otherwise it means the lowest grown garden without a tick, or 11 if all have one.
 After a win, Enter opens the next garden, or the menu after 10 and 999.
 
 Gardens 11 to 999 are grown from their numbers, so each is the same in every run. They have two
@@ -61,6 +62,11 @@ with luck, you can't win in under 8 turns, or within par without turning, or by 
 From any garden, `n` and `p` leaf through all 999 in order, whether you've won or not. The row doesn't
 wrap round. Each garden opens at dusk. If you leave in mid-night, `u` at the new dusk brings your
 night back, however many gardens you've leafed past.
+
+## Getting your night back
+
+Choosing the garden that's already open, by its row or its number, goes back to its night as it
+stood, even after dawn. If you've won that night, a new one begins.
 
 ## What's proved
 
@@ -95,6 +101,8 @@ Undo, the guide, ticks and leafing:
 - An undo brings back exactly the night that was last kept, in its own garden.
 - A restart after dusk keeps the old night and all of its undos for `u`. A restart at dusk adds no
   step to undo. That it tells the two apart rightly is only tested.
+- Unless its night is won, choosing the open garden by its row or its number changes nothing but the
+  screen. Nor does an empty answer in a grown garden.
 - `g` never adds or removes a tick, and does nothing once the night is won. If it takes a turn or
   restarts, it keeps the old night for `u`. That it makes the walk's next move is only tested.
 - A turn ticks the garden exactly when it wins without help. Any turn that `g` made in that night is

@@ -109,14 +109,19 @@ fn App.fresh_seed(edit self) -> u32 { u32(@seeds.below(1 << 32)) }
 
 fn App.is_dusk(self) -> Bool { @moves.is_empty() }
 
+fn App.is_won(self) -> Bool { @night.outcome() == :won }
+
 pub fn App.turns_taken(self) -> Size { @moves.size }
 
 pub fn App.has_had_help(self) -> Bool { @moves.any(move => move.is_guided) }
 
-// Goes back to the night in that garden if one is under way, and otherwise begins one.
+// Goes back to the open garden's night unless it's won, and otherwise begins one.
 pub fn App.open(edit self, level_index: Size) {
-  is_under_way = level_index == @level_index and @night.outcome() is none
-  if is_under_way { @screen = :garden } else { @begin(level_index) }
+  if level_index == @level_index and not @is_won() {
+    @screen = :garden
+  } else {
+    @begin(level_index)
+  }
 }
 
 pub fn App.choose_row(edit self, row: Size) {
@@ -130,12 +135,17 @@ pub fn App.submit(edit self, typed: Answer) {
   claim if typed.number() == old @level_index + 1 { @resumes_unless_won(old self) }
   claim if typed.number() is none and old @level_index >= 10 { @resumes_unless_won(old self) }
 
-  number = typed.number() else @suggested_number()
+  number = typed.number() else @unfinished_number() else @suggested_number()
   if 1 <= number <= last_number {
     @open(number - 1)
   } else {
     @screen = :garden_question(Answer(follows_refusal: true))
   }
+}
+
+// The open garden's number, if it's a grown one whose night isn't won.
+pub fn App.unfinished_number(self) -> Size? {
+  if @level_index >= levels.size and not @is_won() { @level_index + 1 } else { none }
 }
 
 // The lowest grown garden without a tick, or the first if they all have one.
@@ -208,7 +218,7 @@ pub fn App.ask_guide(edit self) {
 
   claim if (old @night).outcome() == :won { identical(self, old self) }
 
-  if @night.outcome() == :won { return }
+  if @is_won() { return }
   if @next_in_walk() is some(action) {
     @play(Move { action, is_guided: true })
   } else {
@@ -257,7 +267,7 @@ fn App.play(edit self, move: Move) {
 
   @past.push(before)
   @moves.push(move)
-  if @night.outcome() == :won and not @has_had_help() { @won_levels.add(@level_index) }
+  if @is_won() and not @has_had_help() { @won_levels.add(@level_index) }
 }
 
 // The statues' whims are taken back too, so the same move has the same result again.

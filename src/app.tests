@@ -112,7 +112,7 @@ test "ties fall differently each time that a garden is leafed to" {
   expect ends.size > 1
 }
 
-test "a garden is ticked only once it's won, and opening it after the end begins again" {
+test "a garden is ticked only once it's won, and only then does opening it begin again" {
   var app = App(0)
   is_won = each(true, false)
   walk: Text = if is_won { samples.solutions[0] } else { ".".repeat(levels[0].turns) }
@@ -123,7 +123,8 @@ test "a garden is ticked only once it's won, and opening it after the end begins
 
   expect app.night.outcome() == if is_won { :won } else { :too_late }
   app.open(0)
-  expect app.night.turns_left == levels[0].turns and app.won_levels.has(0) == is_won
+  expect app.night.turns_left == if is_won { levels[0].turns } else { 0 }
+  expect app.won_levels.has(0) == is_won
 }
 
 test "off the walk, the guide restarts with the ties and the undos that r would leave" (seed: u32) {

@@ -125,12 +125,19 @@ fn question_screen(edit app: App, typed: Answer) {
     style: strong,
     align: :center,
   )
-  ui.label("An empty answer opens garden {app.suggested_number()}.", style: muted, align: :center)
+  ui.label(describe_empty_answer(app), style: muted, align: :center)
   refusal = if typed.follows_refusal { garden_refusal } else { "" }
   ui.label(refusal, style: bad_news, align: :center)
   ui.spacer()
   ui.label("0-9 type  backspace erase  enter play  esc menu  q quit", style: muted, align: :center)
   question_keys(edit app)
+}
+
+fn describe_empty_answer(app: App) -> Text {
+  match app.unfinished_number() {
+    some(number) => "An empty answer goes back to garden {number}."
+    none => "An empty answer opens garden {app.suggested_number()}."
+  }
 }
 
 fn question_keys(edit app: App) {
