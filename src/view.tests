@@ -735,3 +735,20 @@ test "choosing the open garden goes back to a night that dawn has ended" {
 test "a restart can still be taken back after dawn and reading the rules" {
   expect screen_after("djjr{thirty_waits}?\r{"u".repeat(31)}") == screen_after("djj")
 }
+
+test "after a slipped n, going back by the menu keeps the night for u" {
+  var app = app_in(1)
+  expect above_news(app.type_in("djjn")) == above_news(dusk_screen(2))
+  expect above_news(app.type_in("?\x1b[A\r")) == above_news(dusk_screen(1))
+  expect app.type_in("u") == screen_after("djj")
+  expect app.type_in("uuu") == dusk_screen(1)
+}
+
+test "opening another garden by its row, its number or an empty answer keeps the night for u" {
+  (keys, number) = each((Text("\x1b[B\r"), 2), ("{more_gardens}7\r", 7), ("{more_gardens}\r", 11))
+  var app = app_in(1)
+  dusk = app.type_in("{each("djj", "djjr")}?{keys}")
+  expect above_news(dusk) == above_news(dusk_screen(number))
+  back = app.type_in("u")
+  expect back == screen_after("djj") and back.contains("Dawn in 27 turns")
+}
