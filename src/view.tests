@@ -752,3 +752,18 @@ test "opening another garden by its row, its number or an empty answer keeps the
   back = app.type_in("u")
   expect back == screen_after("djj") and back.contains("Dawn in 27 turns")
 }
+
+test "u brings back a night that dawn had ended, however it was left" {
+  (keys, number) = each(("n", 11), ("p", 9), ("?\x1b[A\r", 9), ("?\x1b[B\r\r", 11))
+  var app = app_in(10)
+  dawn = app.type_in(".".repeat(72))
+  expect above_news(app.type_in(keys)) == above_news(dusk_screen(number))
+  expect app.type_in("u") == dawn and dawn.contains("Dawn breaks")
+  expect app.type_in("u").contains("Dawn in 1 turn")
+}
+
+test "leafing at dawn keeps the nights before that one too" {
+  var app = app_in(1)
+  expect above_news(app.type_in("djjn{thirty_waits}n")) == above_news(dusk_screen(3))
+  expect app.type_in("u".repeat(32)) == screen_after("djj")
+}
