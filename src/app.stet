@@ -56,6 +56,21 @@ pub type App {
     kept.level_index < 999 and identical(kept.level, level_at(kept.level_index))
   }
 
+  // Unless the night is won, only an undo costs a turn. Anything else keeps all that there was to
+  // undo, and either leaves the night's turns standing or adds the night to that.
+  claim every pub method except [undo] {
+    if (old @night).outcome() != :won {
+      if identical(@past, old @past) {
+        (old @moves).is_empty() or (@level_index == old @level_index and @moves == old @moves)
+      } else {
+        @past.last() is some(kept)
+          and (kept.level_index, kept.moves) == (old @level_index, old @moves)
+          and identical(kept.night, old @night)
+          and identical(@past[..@past.size - 1], (old @past)[..])
+      }
+    }
+  }
+
 pub fn App.new(seed: u32) -> App {
   App { level: levels[0], night: levels[0].begin(seed), seeds: random.new(seed) }
 }

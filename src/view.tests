@@ -767,3 +767,41 @@ test "leafing at dawn keeps the nights before that one too" {
   expect above_news(app.type_in("djjn{thirty_waits}n")) == above_news(dusk_screen(3))
   expect app.type_in("u".repeat(32)) == screen_after("djj")
 }
+
+// What a player might do from the map. Each Text ends back there, and takes one turn at most.
+const errands: List<List<Text>> = [
+  ["d", "j"],
+  List.filled(30, "."),
+  List.filled(13, "g"),
+  ["u"],
+  ["r"],
+  ["n"],
+  ["p"],
+  ["?\x1b[H\r"],
+  ["?\x1b[H\x1b[B\r"],
+  ["?\x1b[F\r\r"],
+  ["?\x1b[F\r0\r1\r"],
+]
+
+test "u goes back through every turn since a won night was left" (seed: u32, choices: [u8; 10]) {
+  var app = App(seed), earlier = List<Text>()
+  var screen = app.type_in("\r")
+  for keys in choices.flat_map(choice => errands[choice % errands.size]) {
+    (before, level_index, turns) = (above_news(screen), app.level_index, app.turns_taken())
+    was_won = screen.contains("Every statue is home")
+    screen = app.type_in(keys)
+    if keys == "u" {
+      expect above_news(screen) == (earlier.pop() else before)
+    } else if (app.level_index, app.turns_taken()) != (level_index, turns) {
+      if turns > 0 or app.turns_taken() > 0 { earlier.push(before) }
+      if was_won and keys != "r" { earlier.clear() }
+    }
+  }
+
+  while earlier.pop() is some(before) {
+    screen = app.type_in("u")
+    expect above_news(screen) == before
+  }
+
+  expect app.type_in("u") == screen
+}
