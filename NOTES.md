@@ -1,10 +1,7 @@
 # Notes
 
 ## Open questions about the spec
-- Is `u` the right way back from a slipped `n` or `p`? A garden is to open as from "Which garden",
-  which leaves nothing to undo, but in mid-night that would break rule 8. So there the garden opens
-  at once, as asked, and `u` brings back the night that was left. They could ask first instead, as
-  `q` does, at the price of a second key.
+None.
 
 ## Rules that must always hold
 1. A statue never moves while I can see any part of it, directly or in a pool. So a bishop never
@@ -26,6 +23,8 @@
     one outside 1 to 999.
 13. `n` and `p` never add a tick or remove one.
 14. A key held with Alt does nothing but dismiss "Quit?".
+15. Unless I quit, or leave a night that I've won, no keys cost me a turn that I've played and not
+    undone. Pressing `u` enough times on the map brings it back.
 
 ## Other rules that a player would notice
 - Her gaze is a quarter circle. A cell is seen if any sliver of it is, and statues hide nothing.
@@ -53,7 +52,7 @@
   none, and tells her which statue it was. Turning the way that she already faces does nothing.
 - Ties fall at random in each new night. After an undo, the same move has the same result, but the
   map forgets what that move showed her.
-- Opening another garden doesn't ask first. A night begun by Enter has nothing before it to undo.
+- Opening another garden doesn't ask first, even by `n` or `p`.
 - In a garden, `q` asks first, with the map still shown, even once the night has ended. `y` quits,
   and any other key, even `q`, `Y` or Ctrl-Z, only dismisses the question. In the menu, at "Which
   garden", or when the terminal is too small, `q` quits at once. Ctrl-C always does, unless it's
@@ -61,12 +60,11 @@
 - `r` restarts at once, with fresh ties. Undoing at the new night's dusk brings back the old night
   exactly as it stood, even an ended one, and further undos go on back through it. An `r` at dusk
   adds no step to undo.
-- `n` and `p` always open a garden at dusk, even one that she has just left in mid-night. Undoing at
-  that dusk goes back to the last night that she left in mid-night, in its own garden and with its
-  undos. Leafing on from a dusk adds no step to undo, and loses none. Leafing on from a night that
-  has ended leaves nothing to undo, as Enter does.
-- Undoing a turn clears the news under the map. Undoing a restart, an `n` or a `p` brings the old
-  night's news back.
+- Another garden always opens at dusk, even one that she has just left in mid-night. Opening one
+  from a dusk adds no step to undo, and loses none.
+- A night that was won with help counts as won when she leaves it. Restarting isn't leaving.
+- Undoing a turn clears the news under the map. Undoing a restart or the opening of a garden brings
+  the old night's news back.
 - The map can be read in 16 colors or none. An empty pedestal has its cell's mark above it, and a
   lamp has it on either side of its post.
 - Every garden is open from the start. The menu's ticks last until the program ends.

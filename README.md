@@ -18,7 +18,7 @@ It needs a UTF-8 terminal of at least 80 by 24, and looks best in 256 colors. It
 | space or `.` | wait |
 | `r` | restart the garden |
 | `n` `p` | go to the next garden, or the previous one |
-| `u` | undo a turn, a restart, or an `n` or `p` in mid-night |
+| `u` | undo a turn, a restart, or leaving a night that you haven't won |
 | `g` | ask the guide for a move |
 | Esc or `?` | show the rules and the list of gardens |
 | `q` | quit. In a garden it asks first: `y` quits, and any other key plays on |
@@ -60,13 +60,18 @@ statues up to 99, and then three. Par is 8 to 16, and dawn is twice par. They ha
 with luck, you can't win in under 8 turns, or within par without turning, or by only waiting.
 
 From any garden, `n` and `p` leaf through all 999 in order, whether you've won or not. The row doesn't
-wrap round. Each garden opens at dusk. If you leave in mid-night, `u` at the new dusk brings your
-night back, however many gardens you've leafed past.
+wrap round. Each garden opens at dusk.
 
 ## Getting your night back
 
 Choosing the garden that's already open, by its row or its number, goes back to its night as it
-stood, even after dawn. If you've won that night, a new one begins.
+stood, even after dawn.
+
+If you open another garden, by `n`, `p`, the menu or its number, `u` at the new dusk brings your night
+back with all of its undos, even after dawn, and however many gardens you've passed through.
+
+A night that you've won is different. Going on from it, leafing from it or choosing any garden after
+it begins a new night with nothing to undo.
 
 ## What's proved
 
@@ -98,6 +103,8 @@ The rules of a night:
 
 Undo, the guide, ticks and leafing:
 
+- Unless the night is won, nothing but an undo or quitting costs you a turn. Whatever else you do
+  keeps all that there was to undo, and either leaves the night's turns standing or keeps it for `u`.
 - An undo brings back exactly the night that was last kept, in its own garden.
 - A restart after dusk keeps the old night and all of its undos for `u`. A restart at dusk adds no
   step to undo. That it tells the two apart rightly is only tested.
@@ -110,8 +117,8 @@ Undo, the guide, ticks and leafing:
 - `n` and `p` go to the very next or previous number, with all of that garden's turns left, and never
   add or remove a tick. At either end of the row they change only the line under the map. The open
   garden's number is always 1 to 999.
-- If you press `n` or `p` in mid-night, that night and all of its undos are kept for `u`. Leafing on
-  before you've taken another turn leaves the undos as they were.
+- If you press `n` or `p` in mid-night or at dawn, that night and all of its undos are kept for `u`.
+  Leafing on before you've taken another turn leaves the undos as they were.
 
 Each time that a garden is grown, it has to pass two checks, or another is tried in its place. It's
 proved that a garden which passes them has these properties, with the statues moving by the rules
@@ -143,6 +150,8 @@ src/plain.tests has a slow, plain version of the rules, which several of these c
   nobody starts on a pedestal, and its walk wins real nights. No two are alike, and a fingerprint
   shows that no garden or walk has changed.
 - While the map is shown, no one key but Ctrl-C costs a night that's under way.
+- From the keyboard, `u` goes back through every turn since you last left a won night, and no
+  further.
 - On every screen, a key held with Alt does nothing but dismiss "Quit?".
 - A garden that's leafed to looks just as it does from "Which garden", and the menu follows it. `n`
   and `p` leaf only from the map.

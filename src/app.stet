@@ -75,21 +75,23 @@ pub fn App.new(seed: u32) -> App {
   App { level: levels[0], night: levels[0].begin(seed), seeds: random.new(seed) }
 }
 
+// Opens a garden at dusk. Undo keeps the night that's left, but leaving a won one empties it.
 pub fn App.begin(edit self, level_index: Size) {
   require level_index < last_number
 
-  claim @past.is_empty() and @moves.is_empty() and identical(@won_levels, old @won_levels)
-
-  level = level_at(level_index)
-  dusk = level.begin(@fresh_seed())
-  self = App {
-    screen: :garden,
-    won_levels: @won_levels,
-    level_index,
-    level,
-    night: dusk,
-    seeds: @seeds,
+  claim @moves.is_empty() and identical(@won_levels, old @won_levels)
+  claim if (old @night).outcome() == :won {
+    @past.is_empty()
+  } else if (old @moves).is_empty() {
+    identical(@past, old @past)
+  } else {
+    @undoes_to(old self)
   }
+
+  was_won = @is_won()
+  @begin_with_undo(level_index, level_at(level_index))
+  if was_won { @past.clear() }
+  @screen = :garden
 }
 
 fn level_at(index: Size) -> Level {
@@ -185,7 +187,7 @@ pub fn App.go_on(edit self) {
   if next == levels.size or next == last_number { @show_menu() } else { @begin(next) }
 }
 
-// Opens the neighboring garden. Undo keeps a night that's under way, in case the key was a slip.
+// Opens the neighboring garden.
 pub fn App.leaf(edit self, way: Way) {
   // It goes to the dusk of the very next number. Past either end, it only says that there's none.
   claim if way is :next and old @level_index + 1 < 999 {
@@ -198,19 +200,13 @@ pub fn App.leaf(edit self, way: Way) {
 
   claim identical(@won_levels, old @won_levels)
 
-  // It never costs a night that's under way, even if the key repeats.
-  claim if @level_index != old @level_index and (old @night).outcome() is none {
+  // It never costs a night that isn't won, even if the key repeats.
+  claim if @level_index != old @level_index and (old @night).outcome() != :won {
     if (old @moves).is_empty() { identical(@past, old @past) } else { @undoes_to(old self) }
   }
 
   index = if way is :next { @level_index + 1 } else { @level_index - 1 }
-  if index < 0 or index >= last_number {
-    @news = :no_such_garden
-  } else if @night.outcome() is none {
-    @begin_with_undo(index, level_at(index))
-  } else {
-    @begin(index)
-  }
+  if index < 0 or index >= last_number { @news = :no_such_garden } else { @begin(index) }
 }
 
 pub fn App.act(edit self, action: Action) {

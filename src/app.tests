@@ -24,7 +24,6 @@ test "undo takes back a turn, and the same move then has the same result" (seed:
 
 test "undo skips what took no time, and stops at dusk" {
   var app = App(0)
-  app.act(:wait)
   app.begin(0)
   dusk = app.position()
   app.act(:wait)
@@ -34,9 +33,9 @@ test "undo skips what took no time, and stops at dusk" {
   expect app.position() == dusk
 }
 
-test "undo can't go back past the opening of a garden" {
+test "undo can't go back past the opening of a garden after a win" {
   var app = App(0)
-  for _ in 0..2 { app.act(:wait) }
+  for action in samples.actions_in(samples.solutions[0]) { app.act(action) }
   app.begin(each(0, 1))
   dusk = app.position()
   app.undo()

@@ -292,10 +292,10 @@ test "the old night comes back with its news, even if it had ended" {
   expect screen_after("{keys}ru") == screen_after(keys)
 }
 
-test "enter begins a night without asking, and with nothing to undo" {
+test "after a win, enter begins a night with no news and nothing to undo" {
   (keys, level_index) = each(
-    ("djj?\x1b[B\r", 1),
-    ("djjr?\x1b[B\r", 1),
+    ("djjlljllkkak?\r", 0),
+    ("djrdjjlljllkkak?\x1b[B\r", 1),
     ("djrdjjlljllkkak\r", 1),
     ("djrdjjlljllkkak?\r", 0),
   )
@@ -677,8 +677,9 @@ test "a night that's brought back keeps its help, and ticks only its own garden"
   expect app.type_in("r") == dusk_screen(11)
 }
 
-test "leafing from a fresh dusk, or from a night that has ended, leaves nothing to undo" {
-  keys = each(Text(""), "l", "djjlljllkkak", " ".repeat(30))
+test "leafing from a fresh dusk, or from a win, leaves no news and nothing to undo" {
+  keys = each(Text(""), "l", "djjlljllkkak", "djr{"g".repeat(12)}")
+  expect screen_after("{keys}n") == dusk_screen(2)
   expect screen_after("{keys}nu") == dusk_screen(2)
 }
 
