@@ -375,6 +375,8 @@ const guide_restart = "The guide starts from dusk. Press g again, or u to go bac
 
 fn above_news(screen: Str) -> Text { screen.lines()[..22].join("\n") }
 
+fn news_in(screen: Str) -> Text { screen.lines()[22].trim() }
+
 test "the guide makes each walk's moves, and wins without a tick" {
   index = each(0..levels.size)
   (walk, par) = tour_walks[index]
@@ -737,10 +739,17 @@ test "a restart can still be taken back after dawn and reading the rules" {
   expect screen_after("djjr{thirty_waits}?\r{"u".repeat(31)}") == screen_after("djj")
 }
 
+fn way_back(number: Int) -> Text { "Press u to go back to your night in garden {number}." }
+
+// Whether it's that garden's dusk, with the news that u goes back to a night in garden `kept`.
+fn shows_dusk(screen: Str, number: Int, kept: Int) -> Bool {
+  above_news(screen) == above_news(dusk_screen(number)) and news_in(screen) == way_back(kept)
+}
+
 test "after a slipped n, going back by the menu keeps the night for u" {
   var app = app_in(1)
-  expect above_news(app.type_in("djjn")) == above_news(dusk_screen(2))
-  expect above_news(app.type_in("?\x1b[A\r")) == above_news(dusk_screen(1))
+  expect shows_dusk(app.type_in("djjn"), 2, kept: 1)
+  expect shows_dusk(app.type_in("?\x1b[A\r"), 1, kept: 1)
   expect app.type_in("u") == screen_after("djj")
   expect app.type_in("uuu") == dusk_screen(1)
 }
@@ -749,7 +758,7 @@ test "opening another garden by its row, its number or an empty answer keeps the
   (keys, number) = each((Text("\x1b[B\r"), 2), ("{more_gardens}7\r", 7), ("{more_gardens}\r", 11))
   var app = app_in(1)
   dusk = app.type_in("{each("djj", "djjr")}?{keys}")
-  expect above_news(dusk) == above_news(dusk_screen(number))
+  expect shows_dusk(dusk, number, kept: 1)
   back = app.type_in("u")
   expect back == screen_after("djj") and back.contains("Dawn in 27 turns")
 }
@@ -758,15 +767,22 @@ test "u brings back a night that dawn had ended, however it was left" {
   (keys, number) = each(("n", 11), ("p", 9), ("?\x1b[A\r", 9), ("?\x1b[B\r\r", 11))
   var app = app_in(10)
   dawn = app.type_in(".".repeat(72))
-  expect above_news(app.type_in(keys)) == above_news(dusk_screen(number))
+  expect shows_dusk(app.type_in(keys), number, kept: 10)
   expect app.type_in("u") == dawn and dawn.contains("Dawn breaks")
   expect app.type_in("u").contains("Dawn in 1 turn")
 }
 
 test "leafing at dawn keeps the nights before that one too" {
   var app = app_in(1)
-  expect above_news(app.type_in("djjn{thirty_waits}n")) == above_news(dusk_screen(3))
+  expect shows_dusk(app.type_in("djjn{thirty_waits}n"), 3, kept: 2)
   expect app.type_in("u".repeat(32)) == screen_after("djj")
+}
+
+test "the way back is news, which names the kept night however far she leafs" {
+  var app = app_in(1)
+  dusk = app.type_in("djjnn")
+  expect shows_dusk(dusk, 3, kept: 1) and app.type_in("?\r") == dusk
+  expect news_in(app.type_in(".")) == "" and app.type_in("u") == dusk_screen(3)
 }
 
 // What a player might do from the map. Each Text ends back there, and takes one turn at most.
