@@ -800,6 +800,21 @@ const errands: List<List<Text>> = [
   ["?\x1b[F\r0\r1\r"],
 ]
 
+test "a garden opens with news just when u would bring back a night" {
+  var app = App(0)
+  _ = app.type_in(each("\r", "\rdjn"))
+  for _ in 0..2 {
+    keys = errands[each(0..errands.size)].join("")
+    level_index = app.level_index
+    news = news_in(app.type_in(keys))
+    if keys == "u" or app.level_index == level_index { continue }
+
+    var undone = copy app
+    undone.undo()
+    expect news == if undone.turns_taken() > 0 { way_back(undone.level_index + 1) } else { "" }
+  }
+}
+
 test "u goes back through every turn since a won night was left" (seed: u32, choices: [u8; 10]) {
   var app = App(seed), earlier = List<Text>()
   var screen = app.type_in("\r")
