@@ -62,6 +62,8 @@ None.
   adds no step to undo.
 - Another garden always opens at dusk, even one that she has just left in mid-night. Opening one
   from a dusk adds no step to undo, and loses none.
+- "Press u to go back to your night" is news like any other. Neither a restart nor choosing the
+  garden that's already open brings it up.
 - A night that was won with help counts as won when she leaves it. Restarting isn't leaving.
 - Undoing a turn clears the news under the map. Undoing a restart or the opening of a garden brings
   the old night's news back.

@@ -68,7 +68,8 @@ Choosing the garden that's already open, by its row or its number, goes back to 
 stood, even after dawn.
 
 If you open another garden, by `n`, `p`, the menu or its number, `u` at the new dusk brings your night
-back with all of its undos, even after dawn, and however many gardens you've passed through.
+back with all of its undos, even after dawn, and however many gardens you've passed through. The line
+under the map says which garden that night is in.
 
 A night that you've won is different. Going on from it, leafing from it or choosing any garden after
 it begins a new night with nothing to undo.
@@ -151,7 +152,7 @@ src/plain.tests has a slow, plain version of the rules, which several of these c
   shows that no garden or walk has changed.
 - While the map is shown, no one key but Ctrl-C costs a night that's under way.
 - From the keyboard, `u` goes back through every turn since you last left a won night, and no
-  further.
+  further. A garden opens with "Press u to go back" just when that's so, and names the right night.
 - On every screen, a key held with Alt does nothing but dismiss "Quit?".
 - A garden that's leafed to looks just as it does from "Which garden", and the menu follows it. `n`
   and `p` leaf only from the map.

@@ -17,7 +17,7 @@ pub type Screen =
 // When Esc was pressed, and on which screen.
 pub data Escape { time: Duration, screen: Screen }
 
-pub type News = effect(Effect) | guide_restarted | no_such_garden
+pub type News = effect(Effect) | guide_restarted | no_such_garden | night_kept(level_index: Size)
 
 // Which way to leaf through the gardens.
 pub type Way = next | previous
@@ -91,6 +91,7 @@ pub fn App.begin(edit self, level_index: Size) {
   was_won = @is_won()
   @begin_with_undo(level_index, level_at(level_index))
   if was_won { @past.clear() }
+  if @past.last() is some(kept) { @news = :night_kept(kept.level_index) }
   @screen = :garden
 }
 

@@ -295,6 +295,7 @@ fn describe_news(news: News) -> Text {
     :effect(effect) => describe(effect)
     :guide_restarted => "The guide starts from dusk. Press g again, or u to go back."
     :no_such_garden => garden_refusal
+    :night_kept(level_index) => "Press u to go back to your night in garden {level_index + 1}."
   }
 }
 

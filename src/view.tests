@@ -624,7 +624,7 @@ test "n goes on from a lost night, without a tick" {
   var app = app_in(2)
   expect app.type_in(" ".repeat(30)).contains("Dawn breaks")
   third = app.type_in("n")
-  expect third == dusk_screen(3) and app.won_levels.is_empty()
+  expect shows_dusk(third, 3, kept: 2) and app.won_levels.is_empty()
   expect third.contains("3. The Bishop's Lawn") and third.contains("Par 8")
 }
 
@@ -654,7 +654,7 @@ test "n and p do nothing in the menu, at Which garden, or while the terminal is 
 
 test "in mid-night n and p open a garden at dusk, even the one that was just left" {
   (keys, number) = each(("n", 3), ("p", 1), ("np", 2), ("pn", 2))
-  expect screen_after("kk{keys}", level_index: 1) == dusk_screen(number)
+  expect shows_dusk(screen_after("kk{keys}", level_index: 1), number, kept: 2)
 }
 
 test "u brings back a night that was leafed away from, with its news and its undos" {
