@@ -60,8 +60,15 @@ fn main() {
   wait_for(terminal, edit screen, "488. A Wild Garden")
   terminal.add("pp".bytes)
   wait_for(terminal, edit screen, "486. A Wild Garden")
+  wait_for(terminal, edit screen, "Press u to go back to your night in garden 487.")
   terminal.add("u".bytes)
   wait_for(terminal, edit screen, "487. A Wild Garden")
+  wait_for(terminal, edit screen, "Dawn in 11 turns")
+
+  // The night outlasts Alt-q, and reading the rules.
+  terminal.add("\x1bq?\r".bytes)
+  wait_for(terminal, edit screen, "An empty answer goes back to garden 487.")
+  terminal.add("\r".bytes)
   wait_for(terminal, edit screen, "Dawn in 11 turns")
 
   terminal.add("q".bytes)
