@@ -34,7 +34,8 @@ When routes tie you can't tell which a statue took, so the map shades every cell
 
 A bishop has width. His stride brushes the two cells that share a side with both of its ends, and he
 can't take it if you see either, directly or in a pool. Lawn, pools and lamps all count, but a hedge
-hides him. If your gaze bars the first stride of every shortest route, he waits.
+hides him. If your gaze bars the first stride of every shortest route, he waits. A dancer's leap
+counts only the two cells that she leaps over, and no corner that she passes.
 
 To win the first garden, press Enter and type `djjlljllkkak`.
 
