@@ -53,8 +53,8 @@ in which the guide made any turn that you didn't undo earns no tick in the menu,
 "More gardens" in the menu counts the grown gardens that you've ticked, and Enter there asks for a
 number from 1 to 999. Type up to three digits and press Enter. Backspace erases one, Esc goes back
 and `q` quits. While the open garden is a grown one and its night isn't won, an empty answer goes
-back to that night. Otherwise it means the lowest grown garden without a tick, or 11 if all have one.
-After a win, Enter opens the next garden, or the menu after 10 and 999.
+back to that night. Otherwise it means the lowest grown garden without a tick, or 11 if all have
+one. After a win, Enter opens the next garden, or the menu after 10 and 999.
 
 Gardens 11 to 999 are grown from their numbers, so each is the same in every run. They have two
 statues up to 99, and then three. Par is 8 to 16, and dawn is twice par. They have no shortcuts: even
@@ -68,9 +68,9 @@ wrap round. Each garden opens at dusk.
 Choosing the garden that's already open, by its row or its number, goes back to its night as it
 stood, even after dawn.
 
-If you open another garden, by `n`, `p`, the menu or its number, `u` at the new dusk brings your night
-back with all of its undos, even after dawn, and however many gardens you've passed through. The line
-under the map says which garden that night is in.
+If you open another garden, by `n`, `p`, the menu or its number, `u` at the new dusk brings your
+night back with all of its undos, even after dawn, and however many gardens you've passed through.
+The line under the map says which garden that night is in.
 
 A night that you've won is different. Going on from it, leafing from it or choosing any garden after
 it begins a new night with nothing to undo.
@@ -105,13 +105,14 @@ The rules of a night:
 
 Undo, the guide, ticks and leafing:
 
-- Unless the night is won, nothing but an undo or quitting costs you a turn. Whatever else you do
-  keeps all that there was to undo, and either leaves the night's turns standing or keeps it for `u`.
+- Unless the night is won, only an undo or quitting loses a turn that you've played. Anything else
+  keeps all that there was to undo, and either leaves the night's turns standing or keeps the night
+  for `u`. Which key does what is only tested.
 - An undo brings back exactly the night that was last kept, in its own garden.
 - A restart after dusk keeps the old night and all of its undos for `u`. A restart at dusk adds no
   step to undo. That it tells the two apart rightly is only tested.
 - Unless its night is won, choosing the open garden by its row or its number changes nothing but the
-  screen. Nor does an empty answer in a grown garden.
+  screen. The same goes for giving no number in a grown garden. Reading your answer is only tested.
 - `g` never adds or removes a tick, and does nothing once the night is won. If it takes a turn or
   restarts, it keeps the old night for `u`. That it makes the walk's next move is only tested.
 - A turn ticks the garden exactly when it wins without help. Any turn that `g` made in that night is

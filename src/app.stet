@@ -43,7 +43,7 @@ pub type App {
   pub readonly night: Night,
   pub readonly news: News = :effect(:nothing),
   moves: List<Move> = [],             // since this night's dusk
-  past: List<Frozen<Snapshot>> = [],  // back through any restarts and leafing
+  past: List<Frozen<Snapshot>> = [],  // back through restarts and other gardens
   seeds: random.Rng,
 }
   // There's a move for each turn that has passed, in this night and in each that undo has kept.
@@ -75,7 +75,7 @@ pub fn App.new(seed: u32) -> App {
   App { level: levels[0], night: levels[0].begin(seed), seeds: random.new(seed) }
 }
 
-// Opens a garden at dusk. Undo keeps the night that's left, but leaving a won one empties it.
+// Opens a garden at dusk. Undo keeps the old night, except that after a win it keeps nothing.
 pub fn App.begin(edit self, level_index: Size) {
   require level_index < last_number
 
