@@ -1,6 +1,7 @@
 import extra/term_ui as ui
 import ./garden { Gardener }
 import ./grid { Cell }
+import ./notation { actions_for }
 import ./samples
 import ./view
 
@@ -11,7 +12,7 @@ fn App.position(self) -> (Int, Gardener, Set<Cell>, Set<List<Cell>>) {
 test "undo takes back a turn, and the same move then has the same result" (seed: u32) {
   var app = App(seed)
   app.begin(levels.size - 1)
-  for action in samples.actions_in(samples.solutions[levels.size - 1]) {
+  for action in actions_for(samples.solution(levels.size)) {
     before = app.position()
     app.act(action)
     after = app.position()
@@ -35,7 +36,7 @@ test "undo skips what took no time, and stops at dusk" {
 
 test "undo can't go back past the opening of a garden after a win" {
   var app = App(0)
-  for action in samples.actions_in(samples.solutions[0]) { app.act(action) }
+  for action in actions_for(samples.solution(1)) { app.act(action) }
   app.begin(each(0, 1))
   dusk = app.position()
   app.undo()
@@ -114,8 +115,8 @@ test "ties fall differently each time that a garden is leafed to" {
 test "a garden is ticked only once it's won, and only then does opening it begin again" {
   var app = App(0)
   is_won = each(true, false)
-  walk: Text = if is_won { samples.solutions[0] } else { ".".repeat(levels[0].turns) }
-  for action in samples.actions_in(walk) {
+  walk: Text = if is_won { samples.solution(1) } else { ".".repeat(levels[0].turns) }
+  for action in actions_for(walk) {
     expect app.won_levels.is_empty()
     app.act(action)
   }

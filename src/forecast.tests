@@ -1,4 +1,4 @@
-import ./controls { actions_for }
+import ./notation { actions_for }
 import ./night { Night }
 import ./plain { World }
 import ./samples

@@ -1,3 +1,4 @@
+import ./notation { actions_for }
 import ./plain { World }
 import ./samples
 import ./tour
@@ -149,7 +150,7 @@ test "she learns by backing into a shaded cell, whether or not the statue is the
 // The night after this walk from dusk, in the garden that the menu gives this number.
 fn night_after(garden_number: Int, walk: Str, seed: u32) -> Night {
   var night = tour.levels[garden_number - 1].begin(seed)
-  for action in samples.actions_in(walk) { _ = night.act(action) }
+  for action in actions_for(walk) { _ = night.act(action) }
   night
 }
 
@@ -157,7 +158,7 @@ fn night_after(garden_number: Int, walk: Str, seed: u32) -> Night {
 fn Night.bishop(self) -> Cell { @places[@places.size - 1] }
 
 test "a bishop doesn't cut the corner of a cell that she sees, until she looks away" (seed: u32) {
-  var night = night_after(10, "ne>", seed)
+  var night = night_after(10, "kld", seed)
   expect night.sight().sees(Cell { x: 8, y: 5 })
   expect night.bishop() == Cell { x: 8, y: 6 } and not night.sight().sees(night.bishop())
   _ = night.act(:face(:north))
@@ -165,19 +166,19 @@ test "a bishop doesn't cut the corner of a cell that she sees, until she looks a
 }
 
 test "a bishop waits if her gaze bars every shortest route" (seed: u32) {
-  expect night_after(5, "w", seed).bishop() == Cell { x: 1, y: 4 }
-  night = night_after(5, "ww", seed)
+  expect night_after(5, "h", seed).bishop() == Cell { x: 1, y: 4 }
+  night = night_after(5, "hh", seed)
   expect night.sight().sees(Cell { x: 1, y: 3 })
   expect night.bishop() == Cell { x: 1, y: 4 }
 }
 
 test "a bishop's shade doesn't spread past the corner of a cell that she sees" (seed: u32) {
-  expect night_after(5, "nwwswvn", seed).shade(1)
+  expect night_after(5, "khhjhsk", seed).shade(1)
     == Set.of([Cell { x: 0, y: 3 }, Cell { x: 1, y: 2 }])
 }
 
 test "a bishop does cut the corner of a hedge that she sees" (seed: u32) {
-  var night = night_after(3, "nnneww", seed)
+  var night = night_after(3, "kkklhh", seed)
   expect night.bishop() == Cell { x: 6, y: 1 }
   _ = night.act(:face(:south))
   expect night.sight().sees(Cell { x: 7, y: 1 })
@@ -267,7 +268,7 @@ test "the map holds just what she could deduce" (seed: u32, actions: [Action; 8]
 test "the map holds just what she could deduce, all through the tour" {
   index = each(0..tour.levels.size)
   var night = tour.levels[index].begin(u32(each(0..2)))
-  night.play_and_deduce(samples.actions_in(samples.solutions[index]))
+  night.play_and_deduce(actions_for(samples.solution(index + 1)))
   expect night.outcome() == :won
 }
 
@@ -303,7 +304,7 @@ fn always_wins(start: Night, actions: [Action]) -> Bool {
 
 test "every garden can be won before dawn, however the ties fall" {
   index = each(0..tour.levels.size)
-  expect always_wins(tour.levels[index].begin(0), samples.actions_in(samples.solutions[index]))
+  expect always_wins(tour.levels[index].begin(0), actions_for(samples.solution(index + 1)))
 }
 
 test "each walk of the tour wins however the ties fall, and only at its last move" {

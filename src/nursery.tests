@@ -1,4 +1,4 @@
-import ./controls
+import ./notation { actions_for }
 import ./plain { World }
 
 test "gardens up to 99 have two statues, the rest have three, and dawn is twice par" {
@@ -47,7 +47,7 @@ test "by the plain rules too, each move of a walk takes a turn and the last one 
 
 // Unlike the search for shortcuts, this skips no position and never gives up.
 fn could_win(plot: Garden, keys: Str, turns: Size) -> Bool {
-  actions = controls.actions_for(keys)
+  actions = actions_for(keys)
   var forecast = Forecast(plot), latest: List<Position> = [dusk_in(plot)], met = Set.of(latest)
   for _ in 0..turns {
     next = latest.flat_map(from => actions.flat_map(action => forecast.sequels(from, action)))

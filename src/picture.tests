@@ -1,12 +1,13 @@
 import colors { ColorSupport }
 import ./garden { Garden }
 import ./night { Action }
+import ./notation { actions_for }
 import ./plain
 import ./samples
 
 fn drawn(rows: [Str], walk: Str = "", turns: Size = 99, seed: u32 = 0) -> List<Text> {
   var night = Night(Garden.parse(rows.join("\n")), turns, seed)
-  for action in samples.actions_in(walk) { _ = night.act(action) }
+  for action in actions_for(walk) { _ = night.act(action) }
   var frame = Frame((night.garden.width * cell_columns, night.garden.height * cell_rows))
   draw(edit frame, night)
   frame.text().lines().map(line => "{line.trim_end()}")
@@ -72,7 +73,7 @@ test "a win shows where they are too" {
 }
 
 test "she's drawn facing the way that she looks" {
-  (turn, sprite) = each(("^", "▲@▲"), (">", " @►"), ("v", "▼@▼"), ("<", "◄@ "))
+  (turn, sprite) = each(("w", "▲@▲"), ("d", " @►"), ("s", "▼@▼"), ("a", "◄@ "))
   expect drawn([">#Ll"], turn)[0].starts_with(" {sprite} ")
 }
 

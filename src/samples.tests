@@ -1,7 +1,6 @@
 // Gardens, walks and keys for other tests to use.
 import random
 import ./garden { Garden }
-import ./night { Action }
 
 // A small, crowded garden with all of the statues. It may well be impossible to win.
 pub fn random_garden(seed: u32) -> Garden {
@@ -15,33 +14,37 @@ pub fn random_garden(seed: u32) -> Garden {
   Garden.parse(rows.join("\n"))
 }
 
-// A way to win each garden of the tour. n e s w walk, ^ > v < turn, and a dot waits.
-pub const solutions: List<Text> = [
-  ">sseeseenn<n",
-  "<v<><sev.",
-  "nnwn.ss.",
-  "sssw.wweev.",
-  "eewwn.s^w",
-  "nweeeeesee^",
-  "...>......",
-  "wn<>.^ene<",
-  "w<>ewvnnnn.snn",
-  "^es>wnvsswes^e",
-]
+// The keys of a garden's walk, and its par, for the tour and the grown gardens that tests win by
+// hand. They're written out here so that a test notices if the game's own walk changes.
+pub table walk(garden: Int) -> (Str, Int) {
+  1    => ("djjlljllkkak", 12)
+  2    => ("kkjkjljkj", 9)
+  3    => ("kkklhljk", 8)
+  4    => ("jjjhshhllwd", 11)
+  5    => ("llkhhjhhh", 9)
+  6    => ("khllllllljw", 11)
+  7    => ("kljdhlhlhh", 10)
+  8    => ("khdadwlkla", 10)
+  9    => ("hadlhskkkk.jkk", 14)
+  10   => ("wljdhksjjhljwl", 14)
+  11   => ("dskwllsljdl", 11)
+  437  => ("jhlhaw.skwh", 11)
+  998  => ("hjlsj.ds", 8)
+  999  => ("jswhdh..a", 9)
+  else => panic("that garden's walk isn't written out")
+}
 
-pub fn actions_in(walk: Str) -> List<Action> {
-  walk.char_list().map(mark => match mark {
-    'n' => Action.walk(:north)
-    'e' => Action.walk(:east)
-    's' => Action.walk(:south)
-    'w' => Action.walk(:west)
-    '^' => Action.face(:north)
-    '>' => Action.face(:east)
-    'v' => Action.face(:south)
-    '<' => Action.face(:west)
-    '.' => Action.wait
-    else => panic("not an action")
-  })
+// A way to win a garden of the tour. Most aren't its walk, so tests play routes that the guide
+// doesn't, and see that those win too.
+pub table solution(garden: Int) -> Str {
+  2    => "asadajls."
+  3    => "kkhk.jj."
+  4    => "jjjh.hhlls."
+  5    => "llhhk.jwh"
+  6    => "khllllljllw"
+  7    => "...d......"
+  8    => "hkad.wlkla"
+  else => walk(garden).0
 }
 
 // Each ASCII key but Ctrl-C, the arrows, and a few of the other kinds.

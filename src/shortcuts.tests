@@ -1,4 +1,4 @@
-import ./controls { actions_for }
+import ./notation { actions_for }
 import ./forecast { is_winning_walk }
 
 // The lion has this many strides to go, and won't take the last until she looks away.

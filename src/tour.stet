@@ -1,5 +1,5 @@
 // The gardens that come with the game, easiest first.
-import ./controls { actions_for }
+import ./notation { actions_for }
 import ./garden { Garden }
 import ./night { Action, Night }
 

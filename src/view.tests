@@ -1,5 +1,6 @@
 import ./garden { Garden }
 import ./night { Action }
+import ./notation { actions_for }
 import ./plain
 import ./samples
 import ./tour { levels }
@@ -60,7 +61,7 @@ test "the screen shows the whole map, and each statue's whereabouts under its na
   index = each(0..levels.size)
   var app = App(0)
   app.begin(index)
-  for action in samples.actions_in(samples.solutions[index]) {
+  for action in actions_for(samples.solution(index + 1)) {
     app.act(action)
     night = app.night
     lines = app.type_in("").lines().map(line => "{line}")
@@ -194,20 +195,10 @@ test "reading the rules doesn't lose the night, and enter doesn't skip it" {
   expect app.type_in("\r\r") == screen_after("j", level_index: 3)
 }
 
-fn keys_for(walk: [Action]) -> Text {
-  var keys = ""
-  for action in walk {
-    key = "hjklwasd ".char_list().first_where(letter => action_for(:char(letter)) == action)
-    keys.push_char(key else panic("every action has a key"))
-  }
-
-  keys
-}
-
 test "the whole tour can be played from the keyboard" {
   var app = App(u32(each(0..3)))
-  for walk in samples.solutions {
-    expect app.type_in("\r{keys_for(samples.actions_in(walk))}").contains("Every statue is home")
+  for number in 1..=levels.size {
+    expect app.type_in("\r{samples.solution(number)}").contains("Every statue is home")
   }
 
   menu = app.type_in("\r")
@@ -345,22 +336,16 @@ test "no one key costs a night that's under way" {
   }
 }
 
-const tour_walks: List<(Text, Int)> = [
-  ("djjlljllkkak", 12),
-  ("kkjkjljkj", 9),
-  ("kkklhljk", 8),
-  ("jjjhshhllwd", 11),
-  ("llkhhjhhh", 9),
-  ("khllllllljw", 11),
-  ("kljdhlhlhh", 10),
-  ("khdadwlkla", 10),
-  ("hadlhskkkk.jkk", 14),
-  ("wljdhksjjhljwl", 14),
-]
+test "the walks that the tests write out are the game's own" {
+  number = each(1, 2, 3, 4, 5, 6, 7, 8, 9, 10, 11, 437, 998, 999)
+  (keys, par) = samples.walk(number)
+  level = app_in(number).level
+  expect level.walk == actions_for(keys) and level.par() == par
+}
 
 test "the sidebar shows the par, and the walk wins in that many turns" {
   index = each(0..levels.size)
-  (walk, par) = tour_walks[index]
+  (walk, par) = samples.walk(index + 1)
   expect screen_after("", index).lines().any(line => line.ends_with(" Par {par}"))
   expect screen_after(walk, index).contains("home in {par} turns (par {par})!")
 }
@@ -379,7 +364,7 @@ fn news_in(screen: Str) -> Text { screen.lines()[22].trim() }
 
 test "the guide makes each walk's moves, and wins without a tick" {
   index = each(0..levels.size)
-  (walk, par) = tour_walks[index]
+  (walk, par) = samples.walk(index + 1)
   var guided = App(0)
   guided.begin(index)
   var unaided = copy guided
@@ -448,7 +433,7 @@ fn screen_after_answer(keys: Str) -> Text {
 }
 
 // Types the open garden's walk, without the guide.
-fn App.type_walk(edit self) -> Text { @type_in(keys_for(@level.walk)) }
+fn App.type_walk(edit self) -> Text { @type_in(samples.walk(@level_index + 1).0) }
 
 test "the menu's eleventh row asks which garden, and both screens fit 80 by 24" {
   var app = App(0)
@@ -671,7 +656,7 @@ test "a restart can still be taken back after leafing" {
 test "a night that's brought back keeps its help, and ticks only its own garden" {
   is_helped = each(true, false)
   var app = app_in(11)
-  walk = keys_for(app.level.walk)
+  (walk, _) = samples.walk(11)
   first = if is_helped { "g" } else { walk[..1] }
   won = app.type_in("{first}{each("n", "p")}u{walk[1..]}")
   expect won.contains(if is_helped { helped_win } else { "home in 11 turns (par 11)" })
@@ -717,7 +702,7 @@ test "an empty answer goes back to a grown garden's dusk" {
 
 test "after a win in a grown garden, an empty answer opens the lowest without a tick" {
   var app = app_in(437)
-  expect app.type_in("jhlhaw.skwh").contains("Every statue is home")
+  expect app.type_walk().contains("Every statue is home")
   _ = app.type_in(escape)
   expect app.type_in("\r").contains("An empty answer opens garden 11.")
   expect app.type_in("\r") == dusk_screen(11) and app.type_in("u") == dusk_screen(11)
