@@ -7,14 +7,7 @@ import ./tour
 test "the sequels are just those that the plain rules allow" (seed: u32, actions: [Action; 8]) {
   plot = samples.random_garden(seed)
   var forecast = Forecast(plot), position = dusk_in(plot)
-  var world = World {
-    plot,
-    gardener: plot.entrance,
-    lit_lamps: plot.lit_at_dusk,
-    turns_left: 99,
-    places: plot.statues.map(statue => statue.start),
-  }
-
+  var world = World.at_dusk(plot, 99)
   for action in actions {
     if world.outcome() is not none { break }
     sequels = forecast.sequels(position, action)

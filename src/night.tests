@@ -278,7 +278,14 @@ test "since the night goes on, she knows that they aren't all home" {
   expect night.shaded() == if night.outcome() == :won { [(1, 0)] } else { [(0, 1)] }
 }
 
-// Follows every way that ties could fall. A chart that's told nothing lists them.
+// Gives each statue its stride, while she stands and looks as in `night`. The chart is told nothing
+// of what she sees, so it lists every way that the ties could fall.
+fn Chart.creep_all(edit self, night: Night) {
+  watched = night.sight().watched()
+  for index in 0..night.places.size { @creep(night.garden, index, night.gardener.cell, watched) }
+}
+
+// Follows every way that ties could fall.
 fn always_wins(start: Night, actions: [Action]) -> Bool {
   var nights: List<Night> = [start]
   for action in actions {
@@ -286,10 +293,7 @@ fn always_wins(start: Night, actions: [Action]) -> Bool {
     for before in nights {
       var after = copy before, chart = Chart(before.places)
       if not after.act(action).takes_a_turn() { return false }
-      for index in 0..before.places.size {
-        chart.creep(after.garden, index, after.gardener.cell, after.sight().watched())
-      }
-
+      chart.creep_all(after)
       chart.note_not_won(after.garden)
       for places in chart.arrangements {
         unfinished[places] = Night { ..after, places, chart: Chart(places) }
@@ -315,9 +319,7 @@ test "each walk of the tour wins however the ties fall, and only at its last mov
   for action in level.walk {
     expect not chart.arrangements.any(places => night.garden.are_all_home(places))
     _ = night.act(action)
-    for index in 0..night.places.size {
-      chart.creep(night.garden, index, night.gardener.cell, night.sight().watched())
-    }
+    chart.creep_all(night)
   }
 }
 
@@ -325,10 +327,7 @@ test "no garden is won by standing still, however the ties fall" {
   night = tour.levels[each(0..tour.levels.size)].begin(0)
   var chart = copy night.chart
   for _ in 0..night.turns_left {
-    for index in 0..night.places.size {
-      chart.creep(night.garden, index, night.gardener.cell, night.sight().watched())
-    }
-
+    chart.creep_all(night)
     expect not chart.arrangements.any(places => night.garden.are_all_home(places))
   }
 }

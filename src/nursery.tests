@@ -22,16 +22,7 @@ test "a number gives the same garden and walk, whatever was grown before" {
 test "by the plain rules too, each move of a walk takes a turn and the last one wins" {
   level = grow(each(11, 12, 13, 14, 100, 437, 999))
   plot = garden_of(level.plan)
-  var worlds: List<World> = [
-    World {
-      plot,
-      gardener: plot.entrance,
-      lit_lamps: plot.lit_at_dusk,
-      turns_left: level.turns,
-      places: plot.statues.map(statue => statue.start),
-    },
-  ]
-
+  var worlds: List<World> = [World.at_dusk(plot, level.turns)]
   for action in level.walk {
     var after = Map<List<Cell>, World>()
     for edit world in worlds {

@@ -156,6 +156,16 @@ pub data World {
   places: List<Cell>,
 }
 
+pub fn World.at_dusk(plot: Garden, turns: Int) -> World {
+  World {
+    plot,
+    gardener: plot.entrance,
+    lit_lamps: plot.lit_at_dusk,
+    turns_left: turns,
+    places: plot.statues.map(statue => statue.start),
+  }
+}
+
 pub fn World.outcome(self) -> Outcome? {
   var is_won = true
   for index, statue in @plot.statues {
