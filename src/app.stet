@@ -1,9 +1,10 @@
 // The state of a sitting: which garden is open, and how the night there has gone.
 import random
 import ./answer { Answer }
+import ./level { Level }
 import ./night { Action, Effect, Night }
 import ./nursery { last_number }
-import ./tour { Level, levels }
+import ./tour { levels }
 
 // The menu's row that follows those of the tour.
 pub const more_gardens_row = levels.size

@@ -9,10 +9,11 @@ import ./forecast { Forecast, Position, dusk_in, is_winning_walk, surely_wins }
 import ./garden { Figure, Garden }
 import ./grid { Cell }
 import ./homeward
+import ./level { Level, garden_of }
 import ./night { Action }
 import ./shortcuts { all_actions, fewest_turns }
 import ./sketch { Sketch }
-import ./tour { Level, garden_of }
+import ./tour
 
 pub const last_number = 999
 const first_with_three_statues = 100

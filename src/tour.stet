@@ -1,23 +1,6 @@
 // The gardens that come with the game, easiest first.
+import ./level { Level }
 import ./notation { actions_for }
-import ./garden { Garden }
-import ./night { Action, Night }
-
-pub data Level {
-  title: Text,
-  turns: Size,
-  walk: List<Action>,  // Each move takes a turn, and they win however the ties fall.
-  advice: Text,
-  plan: Text,
-} where not walk.is_empty()
-
-pub fn Level.par(self) -> Size { @walk.size }
-
-pub fn Level.begin(self, seed: u32) -> Night { Night(garden_of(@plan), @turns, seed) }
-
-pub fn garden_of(plan: Str) -> Garden {
-  Garden.parse(plan) catch _ { panic("one of the game's own gardens has a bad plan") }
-}
 
 // A plan of up to 11 by 9 cells fits a terminal of 80 by 24.
 pub const levels: List<Level> = [

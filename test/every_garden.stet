@@ -4,8 +4,8 @@ import parallel
 import sha256
 import /src/garden { Garden, Ground }
 import /src/grid { Cell }
+import /src/level { Level, garden_of }
 import /src/nursery
-import /src/tour { Level, garden_of }
 
 // This covers each garden's plan and walk. If it differs, some number has a new garden or walk,
 // which NOTES.md forbids. So mend the code, and leave this alone.
