@@ -8,7 +8,7 @@ import random { Rng }
 import ./forecast { Forecast, Position, dusk_in, is_winning_walk, surely_wins }
 import ./garden { Figure, Garden }
 import ./grid { Cell }
-import ./homeward
+import ./homeward { Homeward }
 import ./level { Level, garden_of }
 import ./night { Action }
 import ./shortcuts { all_actions, fewest_turns }
@@ -45,6 +45,8 @@ fn figures_for(number: Size, edit rng: Rng) -> List<Figure> {
   [first] + others[..if number < first_with_three_statues { 1 } else { 2 }]
 }
 
+// Wanders in the sketch until the statues surely stand where pedestals could go, far from their
+// starts. It's none if that never happens, or if the level isn't fit.
 fn find_level(sketch: Sketch, edit rng: Rng) -> Level? {
   // Pedestals don't change how anyone moves, so any will do for now.
   var wander = Wander(garden_of(sketch.plan(sketch.bare_cells())))
@@ -54,24 +56,30 @@ fn find_level(sketch: Sketch, edit rng: Rng) -> Level? {
       continue
     }
 
+    plan = sketch.plan(end.places)
+    plot = garden_of(plan)
+
+    // With every pedestal this near, luck might win too soon. Wandering on may lead farther.
+    if Homeward(plot).is_within(dusk_in(plot).places, fewest_turns - 1) { continue }
+
     level = Level {
       title: "A Wild Garden",
       turns: 2 * wander.walk.size,
       walk: wander.walk,
       advice: "You'll have to turn to make par. If you're stuck, press g for the guide.",
-      plan: sketch.plan(end.places),
+      plan,
     }
 
-    if is_fit(level) { return level }
-    plot = garden_of(level.plan)
-    if not homeward.Homeward(plot).is_within(dusk_in(plot).places, 7) { return none }
+    // A sketch gets just one search for shortcuts. That's the slow part of growing, and a longer
+    // walk would begin with the same moves, so it's likely to fail in the same way.
+    return if is_fit(level, plot) { level } else { none }
   }
 
   none
 }
 
-fn is_fit(level: Level) -> Bool {
-  plot = garden_of(level.plan)
+// `plot` is the garden of the level's plan.
+fn is_fit(level: Level, plot: Garden) -> Bool {
   shortcuts.are_ruled_out(plot, level.par(), level.turns) and is_winning_walk(plot, level.walk)
 }
 
