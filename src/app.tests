@@ -1,46 +1,40 @@
-import extra/term_ui as ui
-import ./garden { Gardener }
 import ./grid { Cell }
 import ./notation { actions_for }
+import ./player { Player, known_of }
 import ./samples
-import ./view
-
-fn App.position(self) -> (Int, Gardener, Set<Cell>, Set<List<Cell>>) {
-  (@night.turns_left, @night.gardener, @night.lit_lamps, @night.chart.arrangements)
-}
 
 test "undo takes back a turn, and the same move then has the same result" (seed: u32) {
   var app = App(seed)
   app.begin(levels.size - 1)
   for action in actions_for(samples.solution(levels.size)) {
-    before = app.position()
+    before = known_of(app.night)
     app.act(action)
-    after = app.position()
+    after = known_of(app.night)
     app.undo()
-    expect app.position() == before
+    expect known_of(app.night) == before
     app.act(action)
-    expect app.position() == after
+    expect known_of(app.night) == after
   }
 }
 
 test "undo skips what took no time, and stops at dusk" {
   var app = App(0)
   app.begin(0)
-  dusk = app.position()
+  dusk = known_of(app.night)
   app.act(:wait)
   app.act(:walk(:east))
   expect app.news == :effect(:blocked(:hedge))
   for _ in 0..each(1, 2) { app.undo() }
-  expect app.position() == dusk
+  expect known_of(app.night) == dusk
 }
 
 test "undo can't go back past the opening of a garden after a win" {
   var app = App(0)
   for action in actions_for(samples.solution(1)) { app.act(action) }
   app.begin(each(0, 1))
-  dusk = app.position()
+  dusk = known_of(app.night)
   app.undo()
-  expect app.position() == dusk
+  expect known_of(app.night) == dusk
 }
 
 // Waits for dawn by the canal, where ties decide which cell the dancer ends in, and returns that.
@@ -188,10 +182,11 @@ test "only the tour's ten ticks put every garden in order, and only the others a
   app = App { ..App(0), won_levels: Set.of(List.filled_by(end - first, at => first + at)) }
   expect app.is_tour_won() == is_tour_won and app.grown_ticks() == grown
 
-  var shown = copy app, session = ui.Session.new((80, 24))
-  menu = session.render((edit provider) => with ui.View = edit provider { view.show(edit shown) })
-  expect menu.text().contains("More gardens, {grown} ticked") and not menu.text().contains("…")
-  expect menu.text().contains("Every garden is in order") == is_tour_won
+  var player = Player()
+  player.app = app
+  menu = player.screen()
+  expect menu.contains("More gardens, {grown} ticked") and not menu.contains("…")
+  expect menu.contains("Every garden is in order") == is_tour_won
 }
 
 test "an empty answer finds the one grown garden without a tick, or else 11" {

@@ -68,7 +68,8 @@ fn drawn_by(bursts: [Text]) -> Text {
 
 const leave_full_screen = "\x1b[?1049l"
 
-fn screen_after(bursts: [Text]) -> Text {
+// What the terminal shows just before such a run ends.
+fn terminal_after(bursts: [Text]) -> Text {
   var screen = tui.Pane.new(80, 24, 0)
   _ = screen.push(drawn_by(bursts).cut_text(leave_full_screen).0)
   screen.frame(0).text()
@@ -82,10 +83,10 @@ test "a key held with Alt costs neither the night nor a tick" {
   run_as_written()
   keys = "\rdjjlljllkkak\r.."
   slip = alt(each("q", "j", "r", "n", "\r"))
-  playing = screen_after([keys])
+  playing = terminal_after([keys])
   expect playing.contains("2. The Gateposts") and playing.contains("Dawn in 28 turns")
-  expect screen_after([keys, slip]) == playing
-  expect screen_after([keys, slip, escape, alt("q")]).contains("✓  1. ")
+  expect terminal_after([keys, slip]) == playing
+  expect terminal_after([keys, slip, escape, alt("q")]).contains("✓  1. ")
 }
 
 test "Esc by itself shows the menu, where q quits" {
@@ -97,14 +98,14 @@ test "Esc by itself shows the menu, where q quits" {
 
 test "two Escs with a pause between them are two keys" {
   run_as_written()
-  expect screen_after(["\rdjq", escape, escape]) == screen_after(["\rdj?"])
+  expect terminal_after(["\rdjq", escape, escape]) == terminal_after(["\rdj?"])
 }
 
 test "at the question before quitting, a key held with Alt only dismisses it" {
   run_as_written()
-  playing = screen_after(["\rdj"])
+  playing = terminal_after(["\rdj"])
   expect playing.contains("Dawn in 28 turns")
-  expect screen_after(["\rdjq", alt(each("j", "r", "n", "q", "y"))]) == playing
+  expect terminal_after(["\rdjq", alt(each("j", "r", "n", "q", "y"))]) == playing
 }
 
 // No screen has a use for x, so it only dismisses "Quit?"

@@ -2,34 +2,15 @@ import ./garden { Garden }
 import ./night { Action }
 import ./notation { actions_for }
 import ./plain
+import ./player { Player, known_of, screen_after }
 import ./samples
 import ./tour { levels }
-
-// A session in which these keys come all at once, a second after any Esc before them.
-fn App.session_with(self, keys: Str, size: (Int, Int)) -> ui.Session {
-  var session = ui.Session.new(size)
-  if @last_escape is some(last) { session.advance(last.time + 1s) }
-  session.send_keys(keys)
-  session
-}
-
-// Returns the text on the screen after these keys are typed.
-fn App.type_in(edit self, keys: Str, size: (Int, Int) = (80, 24)) -> Text {
-  var session = @session_with(keys, size)
-  session.render((edit provider) => with ui.View = edit provider { show(edit self) }).text()
-}
-
-fn screen_after(keys: Str, level_index: Size = 0) -> Text {
-  var app = App(0)
-  app.begin(level_index)
-  app.type_in(keys)
-}
 
 test "the sidebar says what she knows of each statue" {
   expect screen_after("").contains("frozen")
   expect screen_after("d").contains("unseen")
-  expect screen_after(" ", level_index: 2).contains("in one of 2 cells")
-  expect screen_after("wa", level_index: 5).contains("home, frozen")
+  expect screen_after(" ", garden: 3).contains("in one of 2 cells")
+  expect screen_after("wa", garden: 6).contains("home, frozen")
 }
 
 test "a statue that she sees only in a pool is frozen" {
@@ -58,13 +39,12 @@ test "the sidebar calls a statue frozen just when she sees it, and home just whe
 }
 
 test "the screen shows the whole map, and each statue's whereabouts under its name" {
-  index = each(0..levels.size)
-  var app = App(0)
-  app.begin(index)
-  for action in actions_for(samples.solution(index + 1)) {
-    app.act(action)
-    night = app.night
-    lines = app.type_in("").lines().map(line => "{line}")
+  number = each(1..=levels.size)
+  var player = Player.in_garden(number)
+  for action in actions_for(samples.solution(number)) {
+    player.app.act(action)
+    night = player.app.night
+    lines = player.screen().lines().map(line => "{line}")
 
     var map = tui.Frame((night.garden.width * 5, night.garden.height * 2))
     picture.draw(edit map, night)
@@ -101,10 +81,9 @@ test "each key does what README.md says" {
     (".", Action.wait),
   )
 
-  var app = App(0)
-  app.begin(2)  // Here she can walk every way.
-  app.act(action)
-  expect screen_after(key, level_index: 2) == app.type_in("")
+  var player = Player.in_garden(3)  // Here she can walk every way.
+  player.app.act(action)
+  expect screen_after(key, garden: 3) == player.screen()
 }
 
 test "an arrow that's held with Ctrl isn't a move" {
@@ -113,24 +92,23 @@ test "an arrow that's held with Ctrl isn't a move" {
 
 test "the news says what she bumped into or switched, until she takes it back" {
   expect screen_after("hhh").contains("Cold stone. The lion is in the way.")
-  expect screen_after("hk", level_index: 5).contains("You light the lamp.")
-  expect screen_after("hkk", level_index: 5).contains("You put out the lamp.")
-  expect screen_after("hku", level_index: 5) == screen_after("h", level_index: 5)
+  expect screen_after("hk", garden: 6).contains("You light the lamp.")
+  expect screen_after("hkk", garden: 6).contains("You put out the lamp.")
+  expect screen_after("hku", garden: 6) == screen_after("h", garden: 6)
 }
 
 test "the sidebar names each statue's gait" {
-  screen = screen_after("", level_index: 9)
+  screen = screen_after("", garden: 10)
   for line in ["Lion, straight", "Cub, straight", "Dancer, leaping", "Bishop, diagonal"] {
     expect screen.contains(line)
   }
 }
 
 test "the key shows each mark in the colors that it has on the map" {
-  var app = App(0), session = ui.Session.new((80, 24))
-  app.begin(9)  // At dusk, this garden has every kind of ground.
-  screen = session.render((edit provider) => with ui.View = edit provider { show(edit app) })
+  var player = Player.in_garden(10)  // At dusk, this garden has every kind of ground.
+  screen = player.frame()
   var map = tui.Frame((80, 24))
-  picture.draw(edit map, app.night)
+  picture.draw(edit map, player.app.night)
 
   (mark, meaning) = each(
     ("·", "in sight"),
@@ -158,27 +136,27 @@ test "dawn ends the night, and u and r go back" {
 }
 
 test "every garden fits 80 by 24" {
-  index = each(0..levels.size)
-  screen = screen_after("", level_index: index)
-  expect screen.contains(levels[index].advice) and screen.contains("q quit")
+  number = each(1..=levels.size)
+  screen = screen_after("", garden: number)
+  expect screen.contains(levels[number - 1].advice) and screen.contains("q quit")
   expect screen.contains("g guide")
   expect not screen.contains("…")
 }
 
 test "a terminal that's too small says so, and no turn passes" {
-  var app = App(0)
-  app.begin(0)
-  expect app.type_in(" ", size: each((79, 24), (80, 23))).contains("enlarge")
-  expect app.night.turns_left == levels[0].turns
+  var player = Player.in_garden(1)
+  player.terminal_size = each((79, 24), (80, 23))
+  expect player.type_in(" ").contains("enlarge")
+  expect player.app.night.turns_left == levels[0].turns
 }
 
 const escape = "\x1b"
 
 test "the menu opens the garden that's chosen" {
-  var app = App(0)
-  menu = app.type_in("")
+  var player = Player()
+  menu = player.screen()
   expect menu.contains("The Grand Parterre") and menu.contains("Bishop:") and not menu.contains("…")
-  expect app.type_in("\x1b[B\r").contains(levels[1].advice)
+  expect player.type_in("\x1b[B\r").contains(levels[1].advice)
 }
 
 test "the menu gives the bishop's rule, and still fits 80 by 24" {
@@ -189,55 +167,47 @@ test "the menu gives the bishop's rule, and still fits 80 by 24" {
 }
 
 test "reading the rules doesn't lose the night, and enter doesn't skip it" {
-  var app = App(0)
-  app.begin(3)
-  expect app.type_in("j{each(escape, "?")}").contains("Gardens")
-  expect app.type_in("\r\r") == screen_after("j", level_index: 3)
+  var player = Player.in_garden(4)
+  expect player.type_in("j{each(escape, "?")}").contains("Gardens")
+  expect player.type_in("\r\r") == screen_after("j", garden: 4)
 }
 
 test "the whole tour can be played from the keyboard" {
-  var app = App(u32(each(0..3)))
+  var player = Player(u32(each(0..3)))
   for number in 1..=levels.size {
-    expect app.type_in("\r{samples.solution(number)}").contains("Every statue is home")
+    expect player.type_in("\r{samples.solution(number)}").contains("Every statue is home")
   }
 
-  menu = app.type_in("\r")
+  menu = player.type_in("\r")
   expect menu.count("✓") == levels.size and menu.contains("Every garden is in order")
 }
 
 test "no keys break the screen" (seed: u32, choices: [u8; 30]) {
   keys = ["h", "j", "k", "l", "w", "a", "s", "d", " ", "u", "r", "g", "n", "p", "\r", "?", "\x1b[B"]
-  var app = App(seed)
-  app.begin(seed % levels.size)
-  screen = app.type_in(choices.map(choice => keys[choice % keys.size]).join(""))
+  var player = Player.in_garden(1 + seed % levels.size, seed)
+  screen = player.type_in(choices.map(choice => keys[choice % keys.size]).join(""))
   expect screen.contains("q quit") and not screen.contains("…")
 }
 
 const question = "Quit? Press y to quit, or any other key to play on."
 
-fn App.is_ended_by(edit self, keys: Str, size: (Int, Int) = (80, 24)) -> Bool {
-  var session = @session_with(keys, size)
-  _ = session.render((edit provider) => with ui.View = edit provider { show(edit self) })
-  session.has_quit()
-}
-
 test "q asks first, and only y quits" {
-  var app = App(0)
-  asking = app.type_in("\rdjq")
+  var player = Player()
+  asking = player.type_in("\rdjq")
   expect asking.contains(question) and asking.contains("Dawn in 28 turns")
   for keys in ["j", "qq", "y"] {
-    expect not app.is_ended_by(keys)
-    expect app.type_in("") == screen_after("dj")
+    expect not player.is_ended_by(keys)
+    expect player.screen() == screen_after("dj")
   }
 
-  expect app.is_ended_by("qy")
+  expect player.is_ended_by("qy")
 }
 
 test "the question covers nothing but the news, even when the night has ended" {
-  index = each(0..levels.size)
-  keys = " ".repeat(each(1, levels[index].turns))
-  var expected = screen_after(keys, index).lines().map(line => "{line}")
-  asking = screen_after("{keys}q", index).lines().map(line => "{line}")
+  number = each(1..=levels.size)
+  keys = " ".repeat(each(1, levels[number - 1].turns))
+  var expected = screen_after(keys, garden: number).lines().map(line => "{line}")
+  asking = screen_after("{keys}q", garden: number).lines().map(line => "{line}")
   expect asking[22].trim() == question
   expected[22] = asking[22]
   expect asking == expected
@@ -245,28 +215,31 @@ test "the question covers nothing but the news, even when the night has ended" {
 
 test "any other key only dismisses the question" {
   keys = each("dj", "l", "djjlljllkkak")  // no news, a hedge in the way, and a win
-  var app = App(0)
-  before = app.type_in("\r{keys}")
+  var player = Player()
+  before = player.type_in("\r{keys}")
   for key in samples.keyboard().filter(key => key != "y") {
-    expect not app.is_ended_by("q{key}")
-    expect app.type_in("") == before
+    expect not player.is_ended_by("q{key}")
+    expect player.screen() == before
   }
 }
 
 test "q quits at once in the menu, or when the terminal is too small" {
-  var app = App(0)
+  var player = Player()
   (keys, size) = each(("", (80, 24)), ("\rdj?", (80, 24)), ("\rdj", (79, 24)), ("\rdjq", (80, 23)))
-  expect not app.is_ended_by(keys)
-  expect not app.is_ended_by("y", size)
-  expect app.is_ended_by("q", size)
+  expect not player.is_ended_by(keys)
+  player.terminal_size = size
+  expect not player.is_ended_by("y")
+  expect player.is_ended_by("q")
 }
 
 test "a key held with Alt does nothing while the terminal is too small" {
-  var app = App(0)
-  before = app.type_in(each("", "\rdj", "\rdjq"))
+  var player = Player()
+  before = player.type_in(each("", "\rdj", "\rdjq"))
   for key in samples.keyboard() {
-    expect not app.is_ended_by("{escape}{key}", size: (79, 24))
-    expect app.type_in("") == before
+    player.terminal_size = (79, 24)
+    expect not player.is_ended_by("{escape}{key}")
+    player.terminal_size = (80, 24)
+    expect player.screen() == before
   }
 }
 
@@ -284,15 +257,15 @@ test "the old night comes back with its news, even if it had ended" {
 }
 
 test "after a win, enter begins a night with no news and nothing to undo" {
-  (keys, level_index) = each(
-    ("djjlljllkkak?\r", 0),
-    ("djrdjjlljllkkak?\x1b[B\r", 1),
-    ("djrdjjlljllkkak\r", 1),
-    ("djrdjjlljllkkak?\r", 0),
+  (keys, number) = each(
+    ("djjlljllkkak?\r", 1),
+    ("djrdjjlljllkkak?\x1b[B\r", 2),
+    ("djrdjjlljllkkak\r", 2),
+    ("djrdjjlljllkkak?\r", 1),
   )
 
-  expect screen_after(keys) == screen_after("", level_index)
-  expect screen_after("{keys}u") == screen_after("", level_index)
+  expect screen_after(keys) == screen_after("", garden: number)
+  expect screen_after("{keys}u") == screen_after("", garden: number)
 }
 
 test "a restart can still be taken back after reading the rules" {
@@ -301,37 +274,30 @@ test "a restart can still be taken back after reading the rules" {
 
 test "undo goes back through every turn and restart, in order" (seed: u32, choices: [u8; 30]) {
   keys = "hjklwasd rru".char_list()
-  var app = App(seed), earlier = List<Night>()
-  app.begin(seed % levels.size)
+  var player = Player.in_garden(1 + seed % levels.size, seed), earlier = List<Night>()
   for key in choices.map(choice => keys[choice % keys.size]) + List.filled(choices.size, 'u') {
-    before = app.night
-    _ = app.type_in("{key}")
+    before = player.app.night
+    _ = player.type_in("{key}")
     match key {
-      'u' => expect app.night.is_like(earlier.pop() else before)
-      'r' => if before.turns_left < app.level.turns { earlier.push(before) }
-      else => if app.night.turns_left < before.turns_left { earlier.push(before) }
+      'u' => expect known_of(player.app.night) == known_of(earlier.pop() else before)
+      'r' => if before.turns_left < player.app.level.turns { earlier.push(before) }
+      else => if player.app.night.turns_left < before.turns_left { earlier.push(before) }
     }
   }
 }
 
-// Whether the two are the same in all that she knows.
-fn Night.is_like(self, other: Night) -> Bool {
-  (@turns_left, @gardener, @lit_lamps, @chart.arrangements)
-    == (other.turns_left, other.gardener, other.lit_lamps, other.chart.arrangements)
-}
-
 test "no one key costs a night that's under way" {
-  var playing = App(0)
+  var playing = Player()
   _ = playing.type_in("\r{each("", "djr")}{each(Text("dj"), "djjlljllk", " ".repeat(28))}k")
   for key in samples.keyboard() {
-    var app = copy playing
-    expect not app.is_ended_by(key)
+    var player = copy playing
+    expect not player.is_ended_by(key)
 
     // It did no harm, or else one key mends it: an undo, leaving the menu, or her last move again.
     expect ["", "u", "\r", "k"].any(mend => {
-      var mended = copy app
+      var mended = copy player
       _ = mended.type_in(mend)
-      mended.screen is :garden and mended.night.is_like(playing.night)
+      mended.app.screen is :garden and known_of(mended.app.night) == known_of(playing.app.night)
     })
   }
 }
@@ -339,15 +305,15 @@ test "no one key costs a night that's under way" {
 test "the walks that the tests write out are the game's own" {
   number = each(1, 2, 3, 4, 5, 6, 7, 8, 9, 10, 11, 437, 998, 999)
   (keys, par) = samples.walk(number)
-  level = app_in(number).level
+  level = Player.in_garden(number).app.level
   expect level.walk == actions_for(keys) and level.par() == par
 }
 
 test "the sidebar shows the par, and the walk wins in that many turns" {
-  index = each(0..levels.size)
-  (walk, par) = samples.walk(index + 1)
-  expect screen_after("", index).lines().any(line => line.ends_with(" Par {par}"))
-  expect screen_after(walk, index).contains("home in {par} turns (par {par})!")
+  number = each(1..=levels.size)
+  (walk, par) = samples.walk(number)
+  expect screen_after("", garden: number).lines().any(line => line.ends_with(" Par {par}"))
+  expect screen_after(walk, garden: number).contains("home in {par} turns (par {par})!")
 }
 
 test "a win counts its turns, but not those that were undone or keys that took none" {
@@ -363,27 +329,26 @@ fn above_news(screen: Str) -> Text { screen.lines()[..22].join("\n") }
 fn news_in(screen: Str) -> Text { screen.lines()[22].trim() }
 
 test "the guide makes each walk's moves, and wins without a tick" {
-  index = each(0..levels.size)
-  (walk, par) = samples.walk(index + 1)
-  var guided = App(0)
-  guided.begin(index)
+  number = each(1..=levels.size)
+  (walk, par) = samples.walk(number)
+  var guided = Player.in_garden(number)
   var unaided = copy guided
   for key in walk.chars {
     expect above_news(guided.type_in("g")) == above_news(unaided.type_in("{key}"))
   }
 
-  won = guided.type_in("")
-  expect won.contains(helped_win) and guided.turns_taken() == par
+  won = guided.screen()
+  expect won.contains(helped_win) and guided.app.turns_taken() == par
   expect guided.type_in("g") == won and guided.type_in("k ") == won
   expect not guided.type_in("?").contains("✓")
 }
 
 test "a win with help removes no tick, and g leaves a win without help alone" {
-  var app = App(0)
-  won = app.type_in("\r...udjjlljllkkak")
-  expect app.type_in("g") == won and app.won_levels.has(0)
-  expect app.type_in("r{"g".repeat(12)}").contains(helped_win)
-  expect app.type_in("?").contains("✓  1. ")
+  var player = Player()
+  won = player.type_in("\r...udjjlljllkkak")
+  expect player.type_in("g") == won and player.app.won_levels.has(0)
+  expect player.type_in("r{"g".repeat(12)}").contains(helped_win)
+  expect player.type_in("?").contains("✓  1. ")
 }
 
 test "one turn of the guide's is help, even across a restart that's taken back" {
@@ -417,7 +382,7 @@ test "keys that took no turn, or were undone, don't leave the walk" {
 }
 
 test "enter goes on from a win with help" {
-  expect screen_after("{"g".repeat(12)}\r") == screen_after("", level_index: 1)
+  expect screen_after("{"g".repeat(12)}\r") == screen_after("", garden: 2)
 }
 
 const which_garden = "Which garden (1 to 999)?"
@@ -427,118 +392,111 @@ const backspace = "\x7f"
 // These keys go from any row of the menu to that question.
 const more_gardens = "{"\x1b[B".repeat(10)}\r"
 
-fn screen_after_answer(keys: Str) -> Text {
-  var app = App(0)
-  app.type_in("{more_gardens}{keys}")
-}
-
-// Types the open garden's walk, without the guide.
-fn App.type_walk(edit self) -> Text { @type_in(samples.walk(@level_index + 1).0) }
-
 test "the menu's eleventh row asks which garden, and both screens fit 80 by 24" {
-  var app = App(0)
-  rows = app.type_in("").lines().map(line => "{line}")
+  var player = Player()
+  rows = player.screen().lines().map(line => "{line}")
   tenth = rows.find_where(row => row.contains("The Grand Parterre")) else panic("no tenth row")
   expect rows[tenth + 1].contains("More gardens, 0 ticked")
 
-  asking = app.type_in(more_gardens)
+  asking = player.type_in(more_gardens)
   expect asking.contains(which_garden) and asking.contains("q quit")
   expect not asking.contains("…") and not asking.contains(no_such_garden)
 }
 
 test "zero is refused, and the question is asked afresh" {
-  var app = App(0)
-  refused = app.type_in("{more_gardens}{each("0", "00", "000", "0001")}\r")
+  var player = Player()
+  refused = player.type_in("{more_gardens}{each("0", "00", "000", "0001")}\r")
   expect refused.contains(no_such_garden) and refused.contains("{which_garden} ___")
 
-  typed = app.type_in("1x234")
+  typed = player.type_in("1x234")
   expect typed.contains("{which_garden} 123") and not typed.contains(no_such_garden)
-  expect app.type_in("{backspace}\r").contains(" 12. A Wild Garden")
+  expect player.type_in("{backspace}\r").contains(" 12. A Wild Garden")
 }
 
 test "an answer can name a garden of the tour" {
   keys = each(Text("007"), "7", "{backspace}7", "78\x08", "\x1b[200~q7\n\x1b[201~")
-  expect screen_after_answer("{keys}\r") == screen_after("", level_index: 6)
-  expect screen_after_answer("{keys}\r").contains("The Looking Glass")
+  var player = Player()
+  dusk = player.type_in("{more_gardens}{keys}\r")
+  expect dusk == screen_after("", garden: 7) and dusk.contains("The Looking Glass")
+}
+
+// Other tests start from `Player.in_garden`, and this ties them to "Which garden".
+test "an answer opens the garden with that number, at dusk" {
+  number = each(1, 2, 3, 4, 5, 6, 7, 8, 9, 10, 11, 12, 98, 100, 437, 438, 999)
+  var player = Player()
+  expect player.type_in("{more_gardens}{number}\r") == screen_after("", garden: number)
 }
 
 test "at the question, q quits, and keys that mean nothing there are ignored" {
-  var app = App(0)
-  asking = app.type_in("{more_gardens}4")
+  var player = Player()
+  asking = player.type_in("{more_gardens}4")
   for key in samples.keyboard() + ["٣"] {
     if "0123456789q\r\n\x08{backspace}{escape}".contains(key) { continue }
-    expect not app.is_ended_by(key) and app.type_in("") == asking
+    expect not player.is_ended_by(key) and player.screen() == asking
   }
 
-  expect app.is_ended_by("q")
+  expect player.is_ended_by("q")
 }
 
 test "a grown garden is the same in two runs, fits 80 by 24, and is won by the guide" {
   number = each(99, 100, 437)
-  var app = App(1), other = App(2)
-  dusk = app.type_in("{more_gardens}{number}\r")
+  var player = Player(1), other = Player(2)
+  dusk = player.type_in("{more_gardens}{number}\r")
   expect other.type_in("{more_gardens}12\r?\r{number}\r") == dusk
 
-  par = app.level.par()
-  expect dusk.contains(" {number}. ") and dusk.contains(app.level.advice) and not dusk.contains("…")
+  par = player.app.level.par()
+  expect dusk.contains(" {number}. ")
+    and dusk.contains(player.app.level.advice)
+    and not dusk.contains("…")
   expect dusk.contains("Par {par}") and dusk.contains("Dawn in {2 * par} turns")
-  expect not app.type_in("g".repeat(par - 1)).contains("Every statue is home")
-  expect app.type_in("g").contains(helped_win)
-  expect app.type_in("r") == dusk
-  expect app.type_in("?").contains("More gardens, 0 ticked")
+  expect not player.type_in("g".repeat(par - 1)).contains("Every statue is home")
+  expect player.type_in("g").contains(helped_win)
+  expect player.type_in("r") == dusk
+  expect player.type_in("?").contains("More gardens, 0 ticked")
 }
 
 test "an empty answer opens the lowest grown garden without a tick, and each counts once" {
-  var app = App(0)
-  expect app.type_in("{more_gardens}\r").contains(" 11. ")
-  expect app.type_walk().contains("Every statue is home in")
-  expect app.type_in("\r").contains(" 12. ")
-  expect app.type_in("?").contains("More gardens, 1 ticked")
+  var player = Player()
+  expect player.type_in("{more_gardens}\r").contains(" 11. ")
+  expect player.type_in(samples.walk(11).0).contains("Every statue is home in")
+  expect player.type_in("\r").contains(" 12. ")
+  expect player.type_in("?").contains("More gardens, 1 ticked")
 
-  expect app.type_in("\r11\r").contains(" 11. ")
-  expect app.type_walk().contains("Every statue is home in")
-  expect app.type_in("?").contains("More gardens, 1 ticked")
-  expect app.type_in("\r").contains("An empty answer opens garden 12.")
-  expect app.type_in("\r").contains(" 12. ")
+  expect player.type_in("\r11\r").contains(" 11. ")
+  expect player.type_in(samples.walk(11).0).contains("Every statue is home in")
+  expect player.type_in("?").contains("More gardens, 1 ticked")
+  expect player.type_in("\r").contains("An empty answer opens garden 12.")
+  expect player.type_in("\r").contains(" 12. ")
 }
 
 test "enter goes on from 998 to 999, and from there to the menu" {
-  var app = App(0)
-  _ = app.type_in("{more_gardens}998\r")
-  _ = app.type_walk()
-  expect app.type_in("\r").contains(" 999. ")
-  _ = app.type_walk()
-  expect app.type_in("\r").contains("More gardens, 2 ticked") and app.screen == :menu(10)
+  var player = Player()
+  _ = player.type_in("{more_gardens}998\r")
+  _ = player.type_in(samples.walk(998).0)
+  expect player.type_in("\r").contains(" 999. ")
+  _ = player.type_in(samples.walk(999).0)
+  expect player.type_in("\r").contains("More gardens, 2 ticked") and player.app.screen == :menu(10)
 }
 
 test "the question resumes a night that's under way, with its undos" {
-  var app = App(0)
-  dusk = app.type_in("{more_gardens}11\r")
-  after_one = app.type_in("g")
-  after_two = app.type_in("g")
+  var player = Player()
+  dusk = player.type_in("{more_gardens}11\r")
+  after_one = player.type_in("g")
+  after_two = player.type_in("g")
   for keys in [Text(escape), "\r12{escape}"] {
-    expect app.type_in(keys).contains("More gardens") and app.screen == :menu(10)
+    expect player.type_in(keys).contains("More gardens") and player.app.screen == :menu(10)
   }
 
-  expect app.type_in("\r{each("11", "")}\r") == after_two
-  expect app.type_in("u") == after_one and app.type_in("u") == dusk
+  expect player.type_in("\r{each("11", "")}\r") == after_two
+  expect player.type_in("u") == after_one and player.type_in("u") == dusk
 }
 
 test "a night of the tour outlasts a refusal and Esc, which leaves More gardens chosen" {
-  var app = App(0)
-  _ = app.type_in("\rdj?{more_gardens}0\r{escape}")
-  expect app.screen == :menu(10)
-  expect app.type_in("\r1\r") == screen_after("dj")
+  var player = Player()
+  _ = player.type_in("\rdj?{more_gardens}0\r{escape}")
+  expect player.app.screen == :menu(10)
+  expect player.type_in("\r1\r") == screen_after("dj")
 }
-
-// A fresh run, in which that number has been given at "Which garden".
-fn app_in(number: Int) -> App {
-  var app = App(0)
-  _ = app.type_in("{more_gardens}{number}\r")
-  app
-}
-
-fn dusk_screen(number: Int) -> Text { screen_after_answer("{number}\r") }
 
 fn shows_garden(screen: Str, title: Str, par: Int, dawn: Int) -> Bool {
   lines = screen.lines()
@@ -548,98 +506,103 @@ fn shows_garden(screen: Str, title: Str, par: Int, dawn: Int) -> Bool {
 }
 
 test "n and p open the next and the previous garden, as the menu would" {
-  var app = app_in(1)
-  second = app.type_in("n")
+  var player = Player.in_garden(1)
+  second = player.type_in("n")
   expect shows_garden(second, "2. The Gateposts", par: 9, dawn: 30)
   expect second == screen_after("?\x1b[B\r")
-  expect shows_garden(app.type_in("p"), "1. The Lion's Walk", par: 12, dawn: 30)
+  expect shows_garden(player.type_in("p"), "1. The Lion's Walk", par: 12, dawn: 30)
 }
 
 test "the tour and the grown gardens are one row, and the menu follows" {
   (from, key, title, par, dawn, row) =
     each((10, "n", "11. A Wild Garden", 11, 22, 10), (11, "p", "10. The Grand Parterre", 14, 72, 9))
 
-  var app = app_in(from)
-  expect shows_garden(app.type_in(key), title, par, dawn)
-  expect app.type_in(escape).contains("More gardens") and app.screen == :menu(row)
+  var player = Player.in_garden(from)
+  expect shows_garden(player.type_in(key), title, par, dawn)
+  expect player.type_in(escape).contains("More gardens") and player.app.screen == :menu(row)
 }
 
 test "a garden that's leafed to has its own statues, par and walk" {
-  var app = app_in(98)
-  hundredth = app.type_in("nn")
+  var player = Player.in_garden(98)
+  hundredth = player.type_in("nn")
   expect shows_garden(hundredth, "100. A Wild Garden", par: 15, dawn: 30)
-  expect hundredth == dusk_screen(100) and app.night.garden.statues.size == 3
-  expect shows_garden(app.type_in("p"), "99. A Wild Garden", par: 10, dawn: 20)
-  expect app.night.garden.statues.size == 2
-  expect app.type_in("g".repeat(10)).contains(helped_win)
-  expect app.type_in(escape).contains("More gardens, 0 ticked") and app.screen == :menu(10)
+  expect hundredth == screen_after("", garden: 100) and player.app.night.garden.statues.size == 3
+  expect shows_garden(player.type_in("p"), "99. A Wild Garden", par: 10, dawn: 20)
+  expect player.app.night.garden.statues.size == 2
+  expect player.type_in("g".repeat(10)).contains(helped_win)
+  expect player.type_in(escape).contains("More gardens, 0 ticked")
+    and player.app.screen == :menu(10)
 }
 
 test "the row doesn't wrap round, and a refusal takes no turn and adds no step to undo" {
   (number, key, dawn) = each((1, "p", 30), (999, "n", 18))
-  var app = app_in(number)
-  dusk = app.type_in("")
-  refused = app.type_in(key)
+  var player = Player.in_garden(number)
+  dusk = player.screen()
+  refused = player.type_in(key)
   expect refused.contains(no_such_garden) and refused.contains("Dawn in {dawn} turns")
   expect above_news(refused) == above_news(dusk)
 
-  after_one = app.type_in("g")
-  expect above_news(app.type_in(key)) == above_news(after_one)
-  expect app.type_in("u") == dusk
+  after_one = player.type_in("g")
+  expect above_news(player.type_in(key)) == above_news(after_one)
+  expect player.type_in("u") == dusk
 }
 
 test "a refusal is news, which gives way to a move or to the night's end" {
-  var app = app_in(1)
-  expect app.type_in("pd") == screen_after("d")
-  won = app.type_in("jjlljllkkak")
-  expect won.contains("home in 12 turns") and app.type_in("p") == won
-  lost = app.type_in("r{" ".repeat(30)}")
-  expect lost.contains("Dawn breaks") and app.type_in("p") == lost
+  var player = Player.in_garden(1)
+  expect player.type_in("pd") == screen_after("d")
+  won = player.type_in("jjlljllkkak")
+  expect won.contains("home in 12 turns") and player.type_in("p") == won
+  lost = player.type_in("r{" ".repeat(30)}")
+  expect lost.contains("Dawn breaks") and player.type_in("p") == lost
 }
 
 test "leafing from a win and back leaves just its tick" {
-  var app = app_in(1)
-  expect app.type_in("djjlljllkkakn") == dusk_screen(2)
-  expect app.type_in("p") == dusk_screen(1)
-  menu = app.type_in(escape)
+  var player = Player.in_garden(1)
+  expect player.type_in("djjlljllkkakn") == screen_after("", garden: 2)
+  expect player.type_in("p") == screen_after("")
+  menu = player.type_in(escape)
   expect menu.contains("✓  1. ") and menu.count("✓") == 1 and menu.contains("0 ticked")
 }
 
 test "n goes on from a lost night, without a tick" {
-  var app = app_in(2)
-  expect app.type_in(" ".repeat(30)).contains("Dawn breaks")
-  third = app.type_in("n")
-  expect shows_dusk(third, 3, kept: 2) and app.won_levels.is_empty()
+  var player = Player.in_garden(2)
+  expect player.type_in(" ".repeat(30)).contains("Dawn breaks")
+  third = player.type_in("n")
+  expect shows_dusk(third, 3, kept: 2) and player.app.won_levels.is_empty()
   expect third.contains("3. The Bishop's Lawn") and third.contains("Par 8")
 }
 
 test "n goes on from a win with help in garden 10, without a tick" {
-  var app = app_in(10)
-  expect app.type_in("g".repeat(14)).contains(helped_win)
-  expect app.type_in("n") == dusk_screen(11) and app.won_levels.is_empty()
+  var player = Player.in_garden(10)
+  expect player.type_in("g".repeat(14)).contains(helped_win)
+  expect player.type_in("n") == screen_after("", garden: 11) and player.app.won_levels.is_empty()
 }
 
 test "n and p don't leaf as capitals, with Ctrl, in a paste or at the question before quitting" {
   number = each(1, 2)
-  var app = app_in(number)
+  var player = Player.in_garden(number)
   keys = each("N", "P", "\x0e", "\x10", "\x1b[200~n\x1b[201~", "qn", "qp")
-  expect app.type_in(keys) == dusk_screen(number)
+  expect player.type_in(keys) == screen_after("", garden: number)
 }
 
 test "n and p do nothing in the menu, at Which garden, or while the terminal is too small" {
   key = each("n", "p")
-  var app = app_in(2)
-  expect app.type_in(key, size: each((79, 24), (80, 23))).contains("enlarge")
-  expect app.type_in("") == dusk_screen(2)
+  var player = Player.in_garden(2)
+  player.terminal_size = each((79, 24), (80, 23))
+  expect player.type_in(key).contains("enlarge")
+  player.terminal_size = (80, 24)
+  expect player.screen() == screen_after("", garden: 2)
 
-  menu = app.type_in(escape)
-  expect app.type_in(key) == menu and app.screen == :menu(1) and app.level_index == 1
-  expect app.type_in("{more_gardens}1n2p\r") == dusk_screen(12)
+  menu = player.type_in(escape)
+  expect player.type_in(key) == menu
+    and player.app.screen == :menu(1)
+    and player.app.level_index == 1
+  expect player.type_in("{more_gardens}1n2p\r") == screen_after("", garden: 12)
 }
 
 test "in mid-night n and p open a garden at dusk, even the one that was just left" {
   (keys, number) = each(("n", 3), ("p", 1), ("np", 2), ("pn", 2))
-  expect shows_dusk(screen_after("kk{keys}", level_index: 1), number, kept: 2)
+  expect shows_dusk(screen_after("kk{keys}", garden: 2), number, kept: 2)
 }
 
 test "u brings back a night that was leafed away from, with its news and its undos" {
@@ -655,23 +618,23 @@ test "a restart can still be taken back after leafing" {
 
 test "a night that's brought back keeps its help, and ticks only its own garden" {
   is_helped = each(true, false)
-  var app = app_in(11)
+  var player = Player.in_garden(11)
   (walk, _) = samples.walk(11)
   first = if is_helped { "g" } else { walk[..1] }
-  won = app.type_in("{first}{each("n", "p")}u{walk[1..]}")
+  won = player.type_in("{first}{each("n", "p")}u{walk[1..]}")
   expect won.contains(if is_helped { helped_win } else { "home in 11 turns (par 11)" })
-  expect app.won_levels.keys() == if is_helped { [] } else { [10] }
-  expect app.type_in("r") == dusk_screen(11)
+  expect player.app.won_levels.keys() == if is_helped { [] } else { [10] }
+  expect player.type_in("r") == screen_after("", garden: 11)
 }
 
 test "leafing from a fresh dusk, or from a win, leaves no news and nothing to undo" {
   keys = each(Text(""), "l", "djjlljllkkak", "djr{"g".repeat(12)}")
-  expect screen_after("{keys}n") == dusk_screen(2)
-  expect screen_after("{keys}nu") == dusk_screen(2)
+  expect screen_after("{keys}n") == screen_after("", garden: 2)
+  expect screen_after("{keys}nu") == screen_after("", garden: 2)
 }
 
 test "the garden's screen names every key, and fits 80 by 24" {
-  screen = dusk_screen(each(1, 2, 3, 4, 5, 6, 7, 8, 9, 10, 11, 100, 999))
+  screen = screen_after("", garden: each(1, 2, 3, 4, 5, 6, 7, 8, 9, 10, 11, 100, 999))
   lines = screen.lines()
   expect lines[23]
     == "arrows walk  wasd look  space wait  u undo  r restart  g guide  esc menu  q quit"
@@ -683,29 +646,31 @@ test "the garden's screen names every key, and fits 80 by 24" {
 }
 
 test "an empty answer goes back to the night in a grown garden" {
-  var app = app_in(437)
-  playing = app.type_in("..")
-  _ = app.type_in(escape)
-  asking = app.type_in("\r")
+  var player = Player.in_garden(437)
+  playing = player.type_in("..")
+  _ = player.type_in(escape)
+  asking = player.type_in("\r")
   expect asking.contains("An empty answer goes back to garden 437.")
   expect not asking.contains("opens garden")
-  expect app.type_in("\r") == playing and playing.contains("Dawn in 20 turns")
-  expect app.type_in("u").contains("Dawn in 21 turns")
+  expect player.type_in("\r") == playing and playing.contains("Dawn in 20 turns")
+  expect player.type_in("u").contains("Dawn in 21 turns")
 }
 
 test "an empty answer goes back to a grown garden's dusk" {
-  var app = app_in(437)
-  _ = app.type_in("n{escape}")
-  dusk = app.type_in("\r\r")
-  expect dusk == dusk_screen(438) and shows_garden(dusk, "438. A Wild Garden", par: 10, dawn: 20)
+  var player = Player.in_garden(437)
+  _ = player.type_in("n{escape}")
+  dusk = player.type_in("\r\r")
+  expect dusk == screen_after("", garden: 438)
+    and shows_garden(dusk, "438. A Wild Garden", par: 10, dawn: 20)
 }
 
 test "after a win in a grown garden, an empty answer opens the lowest without a tick" {
-  var app = app_in(437)
-  expect app.type_walk().contains("Every statue is home")
-  _ = app.type_in(escape)
-  expect app.type_in("\r").contains("An empty answer opens garden 11.")
-  expect app.type_in("\r") == dusk_screen(11) and app.type_in("u") == dusk_screen(11)
+  var player = Player.in_garden(437)
+  expect player.type_in(samples.walk(437).0).contains("Every statue is home")
+  _ = player.type_in(escape)
+  expect player.type_in("\r").contains("An empty answer opens garden 11.")
+  expect player.type_in("\r") == screen_after("", garden: 11)
+    and player.type_in("u") == screen_after("", garden: 11)
 }
 
 const thirty_waits = ".".repeat(30)
@@ -714,10 +679,10 @@ test "choosing the open garden goes back to a night that dawn has ended" {
   (number, back) =
     each((1, Text("?\r")), (1, "?{more_gardens}1\r"), (437, "?\r437\r"), (437, "?\r\r"))
 
-  var app = app_in(number)
-  dawn = app.type_in(thirty_waits)
-  expect dawn.contains("Dawn breaks") and app.type_in(back) == dawn
-  expect app.type_in("u").contains("Dawn in 1 turn")
+  var player = Player.in_garden(number)
+  dawn = player.type_in(thirty_waits)
+  expect dawn.contains("Dawn breaks") and player.type_in(back) == dawn
+  expect player.type_in("u").contains("Dawn in 1 turn")
 }
 
 test "a restart can still be taken back after dawn and reading the rules" {
@@ -728,46 +693,47 @@ fn way_back(number: Int) -> Text { "Press u to go back to your night in garden {
 
 // Whether it's that garden's dusk, with the news that u goes back to a night in garden `kept`.
 fn shows_dusk(screen: Str, number: Int, kept: Int) -> Bool {
-  above_news(screen) == above_news(dusk_screen(number)) and news_in(screen) == way_back(kept)
+  above_news(screen) == above_news(screen_after("", garden: number))
+    and news_in(screen) == way_back(kept)
 }
 
 test "after a slipped n, going back by the menu keeps the night for u" {
-  var app = app_in(1)
-  expect shows_dusk(app.type_in("djjn"), 2, kept: 1)
-  expect shows_dusk(app.type_in("?\x1b[A\r"), 1, kept: 1)
-  expect app.type_in("u") == screen_after("djj")
-  expect app.type_in("uuu") == dusk_screen(1)
+  var player = Player.in_garden(1)
+  expect shows_dusk(player.type_in("djjn"), 2, kept: 1)
+  expect shows_dusk(player.type_in("?\x1b[A\r"), 1, kept: 1)
+  expect player.type_in("u") == screen_after("djj")
+  expect player.type_in("uuu") == screen_after("")
 }
 
 test "opening another garden by its row, its number or an empty answer keeps the night for u" {
   (keys, number) = each((Text("\x1b[B\r"), 2), ("{more_gardens}7\r", 7), ("{more_gardens}\r", 11))
-  var app = app_in(1)
-  dusk = app.type_in("{each("djj", "djjr")}?{keys}")
+  var player = Player.in_garden(1)
+  dusk = player.type_in("{each("djj", "djjr")}?{keys}")
   expect shows_dusk(dusk, number, kept: 1)
-  back = app.type_in("u")
+  back = player.type_in("u")
   expect back == screen_after("djj") and back.contains("Dawn in 27 turns")
 }
 
 test "u brings back a night that dawn had ended, however it was left" {
   (keys, number) = each(("n", 11), ("p", 9), ("?\x1b[A\r", 9), ("?\x1b[B\r\r", 11))
-  var app = app_in(10)
-  dawn = app.type_in(".".repeat(72))
-  expect shows_dusk(app.type_in(keys), number, kept: 10)
-  expect app.type_in("u") == dawn and dawn.contains("Dawn breaks")
-  expect app.type_in("u").contains("Dawn in 1 turn")
+  var player = Player.in_garden(10)
+  dawn = player.type_in(".".repeat(72))
+  expect shows_dusk(player.type_in(keys), number, kept: 10)
+  expect player.type_in("u") == dawn and dawn.contains("Dawn breaks")
+  expect player.type_in("u").contains("Dawn in 1 turn")
 }
 
 test "leafing at dawn keeps the nights before that one too" {
-  var app = app_in(1)
-  expect shows_dusk(app.type_in("djjn{thirty_waits}n"), 3, kept: 2)
-  expect app.type_in("u".repeat(32)) == screen_after("djj")
+  var player = Player.in_garden(1)
+  expect shows_dusk(player.type_in("djjn{thirty_waits}n"), 3, kept: 2)
+  expect player.type_in("u".repeat(32)) == screen_after("djj")
 }
 
 test "the way back is news, which names the kept night however far she leafs" {
-  var app = app_in(1)
-  dusk = app.type_in("djjnn")
-  expect shows_dusk(dusk, 3, kept: 1) and app.type_in("?\r") == dusk
-  expect news_in(app.type_in(".")) == "" and app.type_in("u") == dusk_screen(3)
+  var player = Player.in_garden(1)
+  dusk = player.type_in("djjnn")
+  expect shows_dusk(dusk, 3, kept: 1) and player.type_in("?\r") == dusk
+  expect news_in(player.type_in(".")) == "" and player.type_in("u") == screen_after("", garden: 3)
 }
 
 // What a player might do from the map. Each Text ends back there, and takes one turn at most.
@@ -786,39 +752,40 @@ const errands: List<List<Text>> = [
 ]
 
 test "a garden opens with news just when u would bring back a night" {
-  var app = App(0)
-  _ = app.type_in(each("\r", "\rdjn"))
+  var player = Player()
+  _ = player.type_in(each("\r", "\rdjn"))
   for _ in 0..2 {
     keys = errands[each(0..errands.size)].join("")
-    level_index = app.level_index
-    news = news_in(app.type_in(keys))
-    if keys == "u" or app.level_index == level_index { continue }
+    level_index = player.app.level_index
+    news = news_in(player.type_in(keys))
+    if keys == "u" or player.app.level_index == level_index { continue }
 
-    var undone = copy app
+    var undone = copy player.app
     undone.undo()
     expect news == if undone.turns_taken() > 0 { way_back(undone.level_index + 1) } else { "" }
   }
 }
 
 test "u goes back through every turn since a won night was left" (seed: u32, choices: [u8; 10]) {
-  var app = App(seed), earlier = List<Text>()
-  var screen = app.type_in("\r")
+  var player = Player(seed), earlier = List<Text>()
+  var screen = player.type_in("\r")
   for keys in choices.flat_map(choice => errands[choice % errands.size]) {
-    (before, level_index, turns) = (above_news(screen), app.level_index, app.turns_taken())
+    (before, level_index, turns) =
+      (above_news(screen), player.app.level_index, player.app.turns_taken())
     was_won = screen.contains("Every statue is home")
-    screen = app.type_in(keys)
+    screen = player.type_in(keys)
     if keys == "u" {
       expect above_news(screen) == (earlier.pop() else before)
-    } else if (app.level_index, app.turns_taken()) != (level_index, turns) {
-      if turns > 0 or app.turns_taken() > 0 { earlier.push(before) }
+    } else if (player.app.level_index, player.app.turns_taken()) != (level_index, turns) {
+      if turns > 0 or player.app.turns_taken() > 0 { earlier.push(before) }
       if was_won and keys != "r" { earlier.clear() }
     }
   }
 
   while earlier.pop() is some(before) {
-    screen = app.type_in("u")
+    screen = player.type_in("u")
     expect above_news(screen) == before
   }
 
-  expect app.type_in("u") == screen
+  expect player.type_in("u") == screen
 }
