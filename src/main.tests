@@ -3,7 +3,7 @@ import sockets { FakeSignals }
 import system { FakeEnv, FakeLog, FakeStdin, FakeStdout }
 import unix { FakeTerminal }
 import extra/tui
-import ./samples
+import ./samples { alt, ctrl_c, down, end, escape, thirty_waits, win_garden_1 }
 
 with Env = FakeEnv.new(),
   Log = FakeLog.new(),
@@ -28,7 +28,7 @@ test "ties fall differently each time the program is run" {
   var sittings = Set<Text>()
   for _ in 0..16 {
     start = Stdout.out.size
-    Stdin.after(1s, "\x1b[B\x1b[B\x1b[B\r{" ".repeat(30)}")
+    Stdin.after(1s, "{down.repeat(3)}\r{thirty_waits}")
     Stdin.after(2s, "qy")
     expect main() == 0
     drawn = Stdout.out[start..].utf8_lossy()
@@ -41,7 +41,7 @@ test "ties fall differently each time the program is run" {
 
 test "Ctrl-C quits at once from any screen, and isn't a success" {
   run_as_written()
-  Stdin.after(1s, each("\x03", "\r\x03", "\rq\x03", "\x1b[F\r1\x03"))
+  Stdin.after(1s, each(Text(ctrl_c), "\r{ctrl_c}", "\rq{ctrl_c}", "{end}\r1{ctrl_c}"))
   expect main() == 130
 }
 
@@ -61,7 +61,7 @@ test "it says so if there's no terminal" {
 fn drawn_by(bursts: [Text]) -> Text {
   start = Stdout.out.size
   for at, keys in bursts { Stdin.after(1s * (at + 1), keys) }
-  Stdin.after(1s * (bursts.size + 1), "\x03")
+  Stdin.after(1s * (bursts.size + 1), ctrl_c)
   expect main() == 130
   Stdout.out[start..].utf8_lossy()
 }
@@ -75,13 +75,9 @@ fn terminal_after(bursts: [Text]) -> Text {
   screen.frame(0).text()
 }
 
-const escape = "\x1b"
-
-fn alt(key: Str) -> Text { "{escape}{key}" }
-
 test "a key held with Alt costs neither the night nor a tick" {
   run_as_written()
-  keys = "\rdjjlljllkkak\r.."
+  keys = "\r{win_garden_1}\r.."
   slip = alt(each("q", "j", "r", "n", "\r"))
   playing = terminal_after([keys])
   expect playing.contains("2. The Gateposts") and playing.contains("Dawn in 28 turns")
@@ -112,17 +108,17 @@ test "at the question before quitting, a key held with Alt only dismisses it" {
 test "on every screen, every key held with Alt does no more than x" {
   run_as_written()
   (opening, before_each) = each(
-    (Text("\x1b[B"), ""),        // the menu
-    ("\x1b[F\r4", ""),           // "Which garden"
-    ("\rdl", ""),                // a night that's under way, with news
-    ("\r{" ".repeat(30)}", ""),  // dawn
-    ("\rdjjlljllkkak", ""),      // a win
-    ("\rdj", "q"),               // "Quit?"
+    (Text(down), ""),          // the menu
+    ("{end}\r4", ""),          // "Which garden"
+    ("\rdl", ""),              // a night that's under way, with news
+    ("\r{thirty_waits}", ""),  // dawn
+    ("\r{win_garden_1}", ""),  // a win
+    ("\rdj", "q"),             // "Quit?"
   )
 
   // Some terminals put Alt inside a key's own sequence, as for these arrows, Backspace and q.
   held = samples.keyboard().map(key => alt(key))
-    + [alt("\x03"), "\x1b[1;3A", "\x1b[1;3B", "\x1b[127;3u", "\x1b[27;3;113~"]
+    + [alt(ctrl_c), "\x1b[1;3A", "\x1b[1;3B", "\x1b[127;3u", "\x1b[27;3;113~"]
   expect drawn_by([opening] + held.flat_map(key => [Text(before_each), key]) + ["u"])
     == drawn_by([opening] + held.flat_map(_ => [Text(before_each), "x"]) + ["u"])
 }

@@ -47,8 +47,31 @@ pub table solution(garden: Int) -> Str {
   else => walk(garden).0
 }
 
+pub const win_garden_1: Text = walk(1).0
+
+// These last until dawn in garden 1, and in any other whose night is no longer.
+pub const thirty_waits = ".".repeat(30)
+
+// What a terminal sends for these keys. Enter is "\r".
+pub const up = "\x1b[A"
+pub const down = "\x1b[B"
+pub const right = "\x1b[C"
+pub const left = "\x1b[D"
+pub const home = "\x1b[H"
+pub const end = "\x1b[F"
+pub const escape = "\x1b"
+pub const backspace = "\x7f"
+pub const ctrl_c = "\x03"
+
+pub fn alt(key: Str) -> Text { "{escape}{key}" }
+
+pub fn paste(text: Str) -> Text { "\x1b[200~{text}\x1b[201~" }
+
+// These keys go from any row of the menu to "Which garden".
+pub const more_gardens = "{down.repeat(10)}\r"
+
 // Each ASCII key but Ctrl-C, the arrows, and a few of the other kinds.
 pub fn keyboard() -> List<Text> {
-  ascii = List.filled_by(128, code => "{Char(u8(code))}").filter(key => key != "\x03")
-  ascii + ["A", "B", "C", "D", "1;5A", "H", "Z", "3~", "15~"].map(end => "\x1b[{end}") + ["é"]
+  ascii = List.filled_by(128, code => "{Char(u8(code))}").filter(key => key != ctrl_c)
+  ascii + ["A", "B", "C", "D", "1;5A", "H", "Z", "3~", "15~"].map(code => "\x1b[{code}") + ["é"]
 }

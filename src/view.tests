@@ -3,7 +3,14 @@ import ./night { Action }
 import ./notation { actions_for }
 import ./plain
 import ./player { Player, known_of, screen_after }
-import ./samples
+import ./samples {
+  alt, backspace, down, end, escape, home, left, more_gardens, paste, right, thirty_waits, up,
+  win_garden_1,
+}
+import ./screens {
+  above_news, guide_restart, helped_win, keys_row, news_in, news_row, no_such_garden, quit_question,
+  shows_dusk, shows_garden, way_back, which_garden,
+}
 import ./tour { levels }
 
 test "the sidebar says what she knows of each statue" {
@@ -62,7 +69,7 @@ test "the screen shows the whole map, and each statue's whereabouts under its na
 }
 
 test "arrows and hjkl both walk" {
-  expect screen_after("\x1b[A\x1b[D\x1b[B\x1b[B\x1b[C") == screen_after("khjjl")
+  expect screen_after("{up}{left}{down}{down}{right}") == screen_after("khjjl")
   expect screen_after("khjjl").contains("Dawn in 25 turns")
   expect screen_after("l").contains("A hedge is in the way.")
 }
@@ -150,13 +157,11 @@ test "a terminal that's too small says so, and no turn passes" {
   expect player.app.night.turns_left == levels[0].turns
 }
 
-const escape = "\x1b"
-
 test "the menu opens the garden that's chosen" {
   var player = Player()
   menu = player.screen()
   expect menu.contains("The Grand Parterre") and menu.contains("Bishop:") and not menu.contains("…")
-  expect player.type_in("\x1b[B\r").contains(levels[1].advice)
+  expect player.type_in("{down}\r").contains(levels[1].advice)
 }
 
 test "the menu gives the bishop's rule, and still fits 80 by 24" {
@@ -183,18 +188,16 @@ test "the whole tour can be played from the keyboard" {
 }
 
 test "no keys break the screen" (seed: u32, choices: [u8; 30]) {
-  keys = ["h", "j", "k", "l", "w", "a", "s", "d", " ", "u", "r", "g", "n", "p", "\r", "?", "\x1b[B"]
+  keys = ["h", "j", "k", "l", "w", "a", "s", "d", " ", "u", "r", "g", "n", "p", "\r", "?", down]
   var player = Player.in_garden(1 + seed % levels.size, seed)
   screen = player.type_in(choices.map(choice => keys[choice % keys.size]).join(""))
   expect screen.contains("q quit") and not screen.contains("…")
 }
 
-const question = "Quit? Press y to quit, or any other key to play on."
-
 test "q asks first, and only y quits" {
   var player = Player()
   asking = player.type_in("\rdjq")
-  expect asking.contains(question) and asking.contains("Dawn in 28 turns")
+  expect asking.contains(quit_question) and asking.contains("Dawn in 28 turns")
   for keys in ["j", "qq", "y"] {
     expect not player.is_ended_by(keys)
     expect player.screen() == screen_after("dj")
@@ -208,13 +211,13 @@ test "the question covers nothing but the news, even when the night has ended" {
   keys = " ".repeat(each(1, levels[number - 1].turns))
   var expected = screen_after(keys, garden: number).lines().map(line => "{line}")
   asking = screen_after("{keys}q", garden: number).lines().map(line => "{line}")
-  expect asking[22].trim() == question
-  expected[22] = asking[22]
+  expect asking[news_row].trim() == quit_question
+  expected[news_row] = asking[news_row]
   expect asking == expected
 }
 
 test "any other key only dismisses the question" {
-  keys = each("dj", "l", "djjlljllkkak")  // no news, a hedge in the way, and a win
+  keys = each(Text("dj"), "l", win_garden_1)  // no news, a hedge in the way, and a win
   var player = Player()
   before = player.type_in("\r{keys}")
   for key in samples.keyboard().filter(key => key != "y") {
@@ -237,7 +240,7 @@ test "a key held with Alt does nothing while the terminal is too small" {
   before = player.type_in(each("", "\rdj", "\rdjq"))
   for key in samples.keyboard() {
     player.terminal_size = (79, 24)
-    expect not player.is_ended_by("{escape}{key}")
+    expect not player.is_ended_by(alt(key))
     player.terminal_size = (80, 24)
     expect player.screen() == before
   }
@@ -251,17 +254,17 @@ test "u takes back a restart, and then goes on back through the old night" {
 }
 
 test "the old night comes back with its news, even if it had ended" {
-  keys = each(Text("dl"), "hhh", "djjlljllkkak", " ".repeat(30))
+  keys = each(Text("dl"), "hhh", win_garden_1, thirty_waits)
   expect screen_after("{keys}r") == screen_after("")
   expect screen_after("{keys}ru") == screen_after(keys)
 }
 
 test "after a win, enter begins a night with no news and nothing to undo" {
   (keys, number) = each(
-    ("djjlljllkkak?\r", 1),
-    ("djrdjjlljllkkak?\x1b[B\r", 2),
-    ("djrdjjlljllkkak\r", 2),
-    ("djrdjjlljllkkak?\r", 1),
+    ("{win_garden_1}?\r", 1),
+    ("djr{win_garden_1}?{down}\r", 2),
+    ("djr{win_garden_1}\r", 2),
+    ("djr{win_garden_1}?\r", 1),
   )
 
   expect screen_after(keys) == screen_after("", garden: number)
@@ -288,7 +291,7 @@ test "undo goes back through every turn and restart, in order" (seed: u32, choic
 
 test "no one key costs a night that's under way" {
   var playing = Player()
-  _ = playing.type_in("\r{each("", "djr")}{each(Text("dj"), "djjlljllk", " ".repeat(28))}k")
+  _ = playing.type_in("\r{each("", "djr")}{each(Text("dj"), win_garden_1[..9], " ".repeat(28))}k")
   for key in samples.keyboard() {
     var player = copy playing
     expect not player.is_ended_by(key)
@@ -317,16 +320,9 @@ test "the sidebar shows the par, and the walk wins in that many turns" {
 }
 
 test "a win counts its turns, but not those that were undone or keys that took none" {
-  screen = screen_after(each("...udjjlljllkkak", "dkr..aldjjrulljllkkakjj"))
+  screen = screen_after(each("...u{win_garden_1}", "dkr..aldjjru{win_garden_1[3..]}jj"))
   expect screen.contains("Every statue is home in 14 turns (par 12)! Press enter to go on.")
 }
-
-const helped_win = "Every statue is home, with help. Press enter to go on."
-const guide_restart = "The guide starts from dusk. Press g again, or u to go back."
-
-fn above_news(screen: Str) -> Text { screen.lines()[..22].join("\n") }
-
-fn news_in(screen: Str) -> Text { screen.lines()[22].trim() }
 
 test "the guide makes each walk's moves, and wins without a tick" {
   number = each(1..=levels.size)
@@ -345,7 +341,7 @@ test "the guide makes each walk's moves, and wins without a tick" {
 
 test "a win with help removes no tick, and g leaves a win without help alone" {
   var player = Player()
-  won = player.type_in("\r...udjjlljllkkak")
+  won = player.type_in("\r...u{win_garden_1}")
   expect player.type_in("g") == won and player.app.won_levels.has(0)
   expect player.type_in("r{"g".repeat(12)}").contains(helped_win)
   expect player.type_in("?").contains("✓  1. ")
@@ -354,20 +350,21 @@ test "a win with help removes no tick, and g leaves a win without help alone" {
 test "one turn of the guide's is help, even across a restart that's taken back" {
   expect screen_after("djg") == screen_after("djj")
   expect screen_after("djg").contains("Dawn in 27 turns")
-  keys = "djg{each("lljllkkak", "rulljllkkak", "lljllkkakuk", "lljllkkakruk", "kguulljllkkak")}"
+  rest = win_garden_1[3..]
+  keys = "djg{each("{rest}", "ru{rest}", "{rest}uk", "{rest}ruk", "kguu{rest}")}"
   expect screen_after(keys).contains(helped_win)
   expect not screen_after("{keys}?").contains("✓")
 }
 
 test "help doesn't count once it's undone or restarted, and the guide's restart is none" {
-  keys = "{each("djgu", "gggrdj", "gkgdj")}jlljllkkak"
+  keys = "{each("djgu", "gggrdj", "gkgdj")}{win_garden_1[2..]}"
   expect screen_after(keys).contains("Every statue is home in 12 turns (par 12)!")
   expect screen_after("{keys}?").contains("✓  1. ")
 }
 
 test "off the walk, the guide starts from dusk, and u goes back" {
   // She strays, strays and returns, has news to lose, and waits until dawn.
-  keys = each(Text("dk"), "dkj", "hhh", " ".repeat(30))
+  keys = each(Text("dk"), "dkj", "hhh", thirty_waits)
   dusk = screen_after("{keys}g")
   expect dusk.contains(guide_restart) and dusk.contains("Dawn in 30 turns")
   expect above_news(dusk) == above_news(screen_after(""))
@@ -384,13 +381,6 @@ test "keys that took no turn, or were undone, don't leave the walk" {
 test "enter goes on from a win with help" {
   expect screen_after("{"g".repeat(12)}\r") == screen_after("", garden: 2)
 }
-
-const which_garden = "Which garden (1 to 999)?"
-const no_such_garden = "There's no such garden."
-const backspace = "\x7f"
-
-// These keys go from any row of the menu to that question.
-const more_gardens = "{"\x1b[B".repeat(10)}\r"
 
 test "the menu's eleventh row asks which garden, and both screens fit 80 by 24" {
   var player = Player()
@@ -414,7 +404,7 @@ test "zero is refused, and the question is asked afresh" {
 }
 
 test "an answer can name a garden of the tour" {
-  keys = each(Text("007"), "7", "{backspace}7", "78\x08", "\x1b[200~q7\n\x1b[201~")
+  keys = each(Text("007"), "7", "{backspace}7", "78\x08", paste("q7\n"))
   var player = Player()
   dusk = player.type_in("{more_gardens}{keys}\r")
   expect dusk == screen_after("", garden: 7) and dusk.contains("The Looking Glass")
@@ -498,18 +488,11 @@ test "a night of the tour outlasts a refusal and Esc, which leaves More gardens 
   expect player.type_in("\r1\r") == screen_after("dj")
 }
 
-fn shows_garden(screen: Str, title: Str, par: Int, dawn: Int) -> Bool {
-  lines = screen.lines()
-  lines[0].trim() == title
-    and lines.any(line => line.ends_with(" Par {par}"))
-    and screen.contains("Dawn in {dawn} turns")
-}
-
 test "n and p open the next and the previous garden, as the menu would" {
   var player = Player.in_garden(1)
   second = player.type_in("n")
   expect shows_garden(second, "2. The Gateposts", par: 9, dawn: 30)
-  expect second == screen_after("?\x1b[B\r")
+  expect second == screen_after("?{down}\r")
   expect shows_garden(player.type_in("p"), "1. The Lion's Walk", par: 12, dawn: 30)
 }
 
@@ -550,15 +533,15 @@ test "the row doesn't wrap round, and a refusal takes no turn and adds no step t
 test "a refusal is news, which gives way to a move or to the night's end" {
   var player = Player.in_garden(1)
   expect player.type_in("pd") == screen_after("d")
-  won = player.type_in("jjlljllkkak")
+  won = player.type_in(win_garden_1[1..])
   expect won.contains("home in 12 turns") and player.type_in("p") == won
-  lost = player.type_in("r{" ".repeat(30)}")
+  lost = player.type_in("r{thirty_waits}")
   expect lost.contains("Dawn breaks") and player.type_in("p") == lost
 }
 
 test "leafing from a win and back leaves just its tick" {
   var player = Player.in_garden(1)
-  expect player.type_in("djjlljllkkakn") == screen_after("", garden: 2)
+  expect player.type_in("{win_garden_1}n") == screen_after("", garden: 2)
   expect player.type_in("p") == screen_after("")
   menu = player.type_in(escape)
   expect menu.contains("✓  1. ") and menu.count("✓") == 1 and menu.contains("0 ticked")
@@ -566,7 +549,7 @@ test "leafing from a win and back leaves just its tick" {
 
 test "n goes on from a lost night, without a tick" {
   var player = Player.in_garden(2)
-  expect player.type_in(" ".repeat(30)).contains("Dawn breaks")
+  expect player.type_in(thirty_waits).contains("Dawn breaks")
   third = player.type_in("n")
   expect shows_dusk(third, 3, kept: 2) and player.app.won_levels.is_empty()
   expect third.contains("3. The Bishop's Lawn") and third.contains("Par 8")
@@ -581,7 +564,7 @@ test "n goes on from a win with help in garden 10, without a tick" {
 test "n and p don't leaf as capitals, with Ctrl, in a paste or at the question before quitting" {
   number = each(1, 2)
   var player = Player.in_garden(number)
-  keys = each("N", "P", "\x0e", "\x10", "\x1b[200~n\x1b[201~", "qn", "qp")
+  keys = each(Text("N"), "P", "\x0e", "\x10", paste("n"), "qn", "qp")
   expect player.type_in(keys) == screen_after("", garden: number)
 }
 
@@ -628,7 +611,7 @@ test "a night that's brought back keeps its help, and ticks only its own garden"
 }
 
 test "leafing from a fresh dusk, or from a win, leaves no news and nothing to undo" {
-  keys = each(Text(""), "l", "djjlljllkkak", "djr{"g".repeat(12)}")
+  keys = each(Text(""), "l", win_garden_1, "djr{"g".repeat(12)}")
   expect screen_after("{keys}n") == screen_after("", garden: 2)
   expect screen_after("{keys}nu") == screen_after("", garden: 2)
 }
@@ -636,7 +619,7 @@ test "leafing from a fresh dusk, or from a win, leaves no news and nothing to un
 test "the garden's screen names every key, and fits 80 by 24" {
   screen = screen_after("", garden: each(1, 2, 3, 4, 5, 6, 7, 8, 9, 10, 11, 100, 999))
   lines = screen.lines()
-  expect lines[23]
+  expect lines[keys_row]
     == "arrows walk  wasd look  space wait  u undo  r restart  g guide  esc menu  q quit"
   for words in ["╘═╛ pedestal", "n next garden", "p previous garden"] {
     expect lines.any(line => line.ends_with(" {words}"))
@@ -673,8 +656,6 @@ test "after a win in a grown garden, an empty answer opens the lowest without a 
     and player.type_in("u") == screen_after("", garden: 11)
 }
 
-const thirty_waits = ".".repeat(30)
-
 test "choosing the open garden goes back to a night that dawn has ended" {
   (number, back) =
     each((1, Text("?\r")), (1, "?{more_gardens}1\r"), (437, "?\r437\r"), (437, "?\r\r"))
@@ -689,24 +670,16 @@ test "a restart can still be taken back after dawn and reading the rules" {
   expect screen_after("djjr{thirty_waits}?\r{"u".repeat(31)}") == screen_after("djj")
 }
 
-fn way_back(number: Int) -> Text { "Press u to go back to your night in garden {number}." }
-
-// Whether it's that garden's dusk, with the news that u goes back to a night in garden `kept`.
-fn shows_dusk(screen: Str, number: Int, kept: Int) -> Bool {
-  above_news(screen) == above_news(screen_after("", garden: number))
-    and news_in(screen) == way_back(kept)
-}
-
 test "after a slipped n, going back by the menu keeps the night for u" {
   var player = Player.in_garden(1)
   expect shows_dusk(player.type_in("djjn"), 2, kept: 1)
-  expect shows_dusk(player.type_in("?\x1b[A\r"), 1, kept: 1)
+  expect shows_dusk(player.type_in("?{up}\r"), 1, kept: 1)
   expect player.type_in("u") == screen_after("djj")
   expect player.type_in("uuu") == screen_after("")
 }
 
 test "opening another garden by its row, its number or an empty answer keeps the night for u" {
-  (keys, number) = each((Text("\x1b[B\r"), 2), ("{more_gardens}7\r", 7), ("{more_gardens}\r", 11))
+  (keys, number) = each((Text("{down}\r"), 2), ("{more_gardens}7\r", 7), ("{more_gardens}\r", 11))
   var player = Player.in_garden(1)
   dusk = player.type_in("{each("djj", "djjr")}?{keys}")
   expect shows_dusk(dusk, number, kept: 1)
@@ -715,7 +688,7 @@ test "opening another garden by its row, its number or an empty answer keeps the
 }
 
 test "u brings back a night that dawn had ended, however it was left" {
-  (keys, number) = each(("n", 11), ("p", 9), ("?\x1b[A\r", 9), ("?\x1b[B\r\r", 11))
+  (keys, number) = each((Text("n"), 11), ("p", 9), ("?{up}\r", 9), ("?{down}\r\r", 11))
   var player = Player.in_garden(10)
   dawn = player.type_in(".".repeat(72))
   expect shows_dusk(player.type_in(keys), number, kept: 10)
@@ -745,10 +718,10 @@ const errands: List<List<Text>> = [
   ["r"],
   ["n"],
   ["p"],
-  ["?\x1b[H\r"],
-  ["?\x1b[H\x1b[B\r"],
-  ["?\x1b[F\r\r"],
-  ["?\x1b[F\r0\r1\r"],
+  ["?{home}\r"],
+  ["?{home}{down}\r"],
+  ["?{end}\r\r"],
+  ["?{end}\r0\r1\r"],
 ]
 
 test "a garden opens with news just when u would bring back a night" {
