@@ -1,6 +1,8 @@
 // Gardens, walks and keys for other tests to use.
 import random
 import ./garden { Garden }
+import ./notation { actions_for }
+import ./player { Player }
 
 // A small, crowded garden with all of the statues. It may well be impossible to win.
 pub fn random_garden(seed: u32) -> Garden {
@@ -32,6 +34,13 @@ pub table walk(garden: Int) -> (Str, Int) {
   998  => ("hjlsj.ds", 8)
   999  => ("jswhdh..a", 9)
   else => panic("that garden's walk isn't written out")
+}
+
+test "the walks that are written out here are the game's own" {
+  number = each(1, 2, 3, 4, 5, 6, 7, 8, 9, 10, 11, 437, 998, 999)
+  (keys, par) = walk(number)
+  level = Player.in_garden(number).app.level
+  expect level.walk == actions_for(keys) and level.par() == par
 }
 
 // A way to win a garden of the tour. Most aren't its walk, so tests play routes that the guide

@@ -7,6 +7,53 @@ import ./samples { win_garden_1 }
 import ./screens { keys_row }
 import ./tour { levels }
 
+// The whole screen
+
+test "the screen shows the whole map, and each statue's whereabouts under its name" {
+  number = each(1..=levels.size)
+  var player = Player.in_garden(number)
+  for action in actions_for(samples.solution(number)) {
+    player.app.act(action)
+    night = player.app.night
+    lines = player.screen().lines().map(line => "{line}")
+
+    var map = tui.Frame((night.garden.width * 5, night.garden.height * 2))
+    picture.draw(edit map, night)
+    top = lines.find_where(line => line.contains("│")) else panic("the map has a border")
+    for row, marks in map.text().lines() {
+      expect lines[top + row].contains("│{marks.pad_end(map.columns)}│")
+    }
+
+    for at, statue in night.garden.statues {
+      name =
+        lines.find_where(line => line.contains("{statue.figure.title}, ")) else panic("no name")
+      expect lines[name + 1].ends_with("    {whereabouts(night, at)}")
+    }
+  }
+}
+
+test "every garden fits 80 by 24" {
+  number = each(1..=levels.size)
+  screen = screen_after("", garden: number)
+  expect screen.contains(levels[number - 1].advice) and screen.contains("q quit")
+  expect screen.contains("g guide")
+  expect not screen.contains("…")
+}
+
+test "the garden's screen names every key, and fits 80 by 24" {
+  screen = screen_after("", garden: each(1, 2, 3, 4, 5, 6, 7, 8, 9, 10, 11, 100, 999))
+  lines = screen.lines()
+  expect lines[keys_row]
+    == "arrows walk  wasd look  space wait  u undo  r restart  g guide  esc menu  q quit"
+  for words in ["╘═╛ pedestal", "n next garden", "p previous garden"] {
+    expect lines.any(line => line.ends_with(" {words}"))
+  }
+
+  expect not screen.contains("…")
+}
+
+// The sidebar
+
 test "the sidebar says what she knows of each statue" {
   expect screen_after("").contains("frozen")
   expect screen_after("d").contains("unseen")
@@ -39,36 +86,6 @@ test "the sidebar calls a statue frozen just when she sees it, and home just whe
   }
 }
 
-test "the screen shows the whole map, and each statue's whereabouts under its name" {
-  number = each(1..=levels.size)
-  var player = Player.in_garden(number)
-  for action in actions_for(samples.solution(number)) {
-    player.app.act(action)
-    night = player.app.night
-    lines = player.screen().lines().map(line => "{line}")
-
-    var map = tui.Frame((night.garden.width * 5, night.garden.height * 2))
-    picture.draw(edit map, night)
-    top = lines.find_where(line => line.contains("│")) else panic("the map has a border")
-    for row, marks in map.text().lines() {
-      expect lines[top + row].contains("│{marks.pad_end(map.columns)}│")
-    }
-
-    for at, statue in night.garden.statues {
-      name =
-        lines.find_where(line => line.contains("{statue.figure.title}, ")) else panic("no name")
-      expect lines[name + 1].ends_with("    {whereabouts(night, at)}")
-    }
-  }
-}
-
-test "the news says what she bumped into or switched, until she takes it back" {
-  expect screen_after("hhh").contains("Cold stone. The lion is in the way.")
-  expect screen_after("hk", garden: 6).contains("You light the lamp.")
-  expect screen_after("hkk", garden: 6).contains("You put out the lamp.")
-  expect screen_after("hku", garden: 6) == screen_after("h", garden: 6)
-}
-
 test "the sidebar names each statue's gait" {
   screen = screen_after("", garden: 10)
   for line in ["Lion, straight", "Cub, straight", "Dancer, leaping", "Bishop, diagonal"] {
@@ -95,21 +112,6 @@ test "the key shows each mark in the colors that it has on the map" {
   expect not on_map.is_empty() and on_map.all(run => in_key == run.style)
 }
 
-test "every garden fits 80 by 24" {
-  number = each(1..=levels.size)
-  screen = screen_after("", garden: number)
-  expect screen.contains(levels[number - 1].advice) and screen.contains("q quit")
-  expect screen.contains("g guide")
-  expect not screen.contains("…")
-}
-
-test "the walks that the tests write out are the game's own" {
-  number = each(1, 2, 3, 4, 5, 6, 7, 8, 9, 10, 11, 437, 998, 999)
-  (keys, par) = samples.walk(number)
-  level = Player.in_garden(number).app.level
-  expect level.walk == actions_for(keys) and level.par() == par
-}
-
 test "the sidebar shows the par, and the walk wins in that many turns" {
   number = each(1..=levels.size)
   (walk, par) = samples.walk(number)
@@ -117,19 +119,16 @@ test "the sidebar shows the par, and the walk wins in that many turns" {
   expect screen_after(walk, garden: number).contains("home in {par} turns (par {par})!")
 }
 
+// The news
+
+test "the news says what she bumped into or switched, until she takes it back" {
+  expect screen_after("hhh").contains("Cold stone. The lion is in the way.")
+  expect screen_after("hk", garden: 6).contains("You light the lamp.")
+  expect screen_after("hkk", garden: 6).contains("You put out the lamp.")
+  expect screen_after("hku", garden: 6) == screen_after("h", garden: 6)
+}
+
 test "a win counts its turns, but not those that were undone or keys that took none" {
   screen = screen_after(each("...u{win_garden_1}", "dkr..aldjjru{win_garden_1[3..]}jj"))
   expect screen.contains("Every statue is home in 14 turns (par 12)! Press enter to go on.")
-}
-
-test "the garden's screen names every key, and fits 80 by 24" {
-  screen = screen_after("", garden: each(1, 2, 3, 4, 5, 6, 7, 8, 9, 10, 11, 100, 999))
-  lines = screen.lines()
-  expect lines[keys_row]
-    == "arrows walk  wasd look  space wait  u undo  r restart  g guide  esc menu  q quit"
-  for words in ["╘═╛ pedestal", "n next garden", "p previous garden"] {
-    expect lines.any(line => line.ends_with(" {words}"))
-  }
-
-  expect not screen.contains("…")
 }
