@@ -108,6 +108,15 @@ test "a terminal that's too small says so, and no turn passes" {
   expect player.app.night.turns_left == levels[0].turns
 }
 
+test "the question before quitting waits while the terminal is too small" {
+  var player = Player.in_garden(1)
+  asking = player.type_in("djq")
+  player.terminal_size = (79, 24)
+  expect player.screen().contains("enlarge") and not player.is_ended_by("y")
+  player.terminal_size = (80, 24)
+  expect player.screen() == asking and player.is_ended_by("y")
+}
+
 test "a key held with Alt does nothing while the terminal is too small" {
   var player = Player()
   before = player.type_in(each("", "\rdj", "\rdjq"))

@@ -1,7 +1,7 @@
 // What g does, and when a win counts as helped.
 import ./player { Player, screen_after }
-import ./samples { thirty_waits, win_garden_1 }
-import ./screens { above_news, guide_restart, helped_win }
+import ./samples { more_gardens, thirty_waits, win_garden_1 }
+import ./screens { above_news, guide_restart, helped_win, shows_dusk }
 import ./tour { levels }
 
 // The guide's moves
@@ -54,6 +54,14 @@ test "one turn of the guide's is help, even across a restart that's taken back" 
   keys = "djg{each("{rest}", "ru{rest}", "{rest}uk", "{rest}ruk", "kguu{rest}")}"
   expect screen_after(keys).contains(helped_win)
   expect not screen_after("{keys}?").contains("✓")
+}
+
+test "one turn of the guide's is help, even after a visit to another garden" {
+  var player = Player.in_garden(1)
+  expect shows_dusk(player.type_in("djg?{more_gardens}437\r"), 437, kept: 1)
+  expect player.type_in("u{win_garden_1[3..]}").contains(helped_win)
+  menu = player.type_in("?")
+  expect not menu.contains("✓") and menu.contains("More gardens, 0 ticked")
 }
 
 test "help doesn't count once it's undone or restarted, and the guide's restart is none" {

@@ -1,7 +1,7 @@
 // The menu and "Which garden", and where Enter leads from them and from a win.
 import ./player { Player, screen_after }
-import ./samples { backspace, down, escape, more_gardens, paste, thirty_waits }
-import ./screens { helped_win, no_such_garden, shows_garden, which_garden }
+import ./samples { alt, backspace, down, escape, more_gardens, paste, thirty_waits }
+import ./screens { helped_win, news_in, no_such_garden, shows_dusk, shows_garden, which_garden }
 import ./tour { levels }
 
 // The menu
@@ -66,6 +66,18 @@ test "at the question, q quits, and keys that mean nothing there are ignored" {
   }
 
   expect player.is_ended_by("q")
+}
+
+test "a key held with Alt leaves the answer and the refusal as they are" {
+  var player = Player()
+  refused = player.type_in("{more_gardens}0\r")
+  expect refused.contains(no_such_garden)
+  expect player.type_in(alt("5")) == refused and player.type_in(alt(escape)) == refused
+
+  cleared = player.type_in(backspace)
+  expect cleared.contains(which_garden) and not cleared.contains(no_such_garden)
+  for keys in [Text("43"), alt(escape)] { _ = player.type_in(keys) }
+  expect player.type_in("7\r") == screen_after("", garden: 437)
 }
 
 test "a grown garden is the same in two runs, fits 80 by 24, and is won by the guide" {
@@ -136,6 +148,15 @@ test "a night of the tour outlasts a refusal and Esc, which leaves More gardens 
   expect player.type_in("\r1\r") == screen_after("dj")
 }
 
+test "after leafing back into the tour, its number resumes the night and an empty answer doesn't" {
+  var player = Player.in_garden(11)
+  expect player.type_in("p..?{down}\r").contains("An empty answer opens garden 11.")
+
+  var other = copy player
+  expect shows_garden(player.type_in("010\r"), "10. The Grand Parterre", par: 14, dawn: 70)
+  expect shows_dusk(other.type_in("\r"), 11, kept: 10)
+}
+
 test "an empty answer goes back to the night in a grown garden" {
   var player = Player.in_garden(437)
   playing = player.type_in("..")
@@ -166,6 +187,14 @@ test "choosing the open garden goes back to a night that dawn has ended" {
 }
 
 // Going on from a win
+
+test "enter goes on from garden 10 to the menu, and from there to its dusk again" {
+  var player = Player.in_garden(10)
+  menu = player.type_in("{samples.walk(10).0}\r")
+  expect menu.contains("✓ 10. ") and menu.contains("More gardens, 0 ticked")
+  dusk = player.type_in("\r")
+  expect dusk == screen_after("", garden: 10) and news_in(dusk) == ""
+}
 
 test "enter goes on from 998 to 999, and from there to the menu" {
   var player = Player()

@@ -2,7 +2,9 @@
 import ./night { Night }
 import ./player { Player, known_of, screen_after }
 import ./samples { down, end, home, more_gardens, thirty_waits, up, win_garden_1 }
-import ./screens { above_news, helped_win, news_in, shows_dusk, way_back }
+import ./screens {
+  above_news, helped_win, news_in, no_such_garden, shows_dusk, shows_garden, way_back,
+}
 import ./tour { levels }
 
 // Turns and restarts
@@ -60,6 +62,33 @@ test "u brings back a night that was leafed away from, with its news and its und
 
 test "a restart can still be taken back after leafing" {
   expect screen_after("dk{each("r", "g")}nu") == screen_after("dk")
+}
+
+test "a refusal at the end of the row comes back with its night, and goes with the next undo" {
+  var player = Player.in_garden(999)
+  expect news_in(player.type_in("..n")) == no_such_garden
+  expect shows_dusk(player.type_in("p"), 998, kept: 999)
+
+  back = player.type_in("u")
+  expect shows_garden(back, "999. A Wild Garden", par: 9, dawn: 16)
+  expect news_in(back) == no_such_garden
+  earlier = player.type_in("u")
+  expect earlier.contains("Dawn in 17 turns") and news_in(earlier) == ""
+}
+
+test "a restart at the new dusk clears the way back from the news, but u still takes it" {
+  var player = Player.in_garden(1)
+  dusk = player.type_in("djjnr")
+  expect dusk == screen_after("", garden: 2) and news_in(dusk) == ""
+  expect player.type_in("u") == screen_after("djj")
+}
+
+test "a win that was restarted before leafing is kept, with the nights before it" {
+  var player = Player.in_garden(1)
+  expect shows_dusk(player.type_in("djjn{samples.walk(2).0}rn"), 3, kept: 2)
+  expect player.type_in("u").contains("Every statue is home in 9 turns (par 9)!")
+  expect player.type_in("u".repeat(10)) == screen_after("djj")
+  expect player.type_in("?").contains("✓  2. ")
 }
 
 test "a night that's brought back keeps its help, and ticks only its own garden" {
