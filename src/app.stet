@@ -1,16 +1,17 @@
 // The state of a sitting: which garden is open, and how the night there has gone.
 import random
 import ./answer { Answer }
+import ./catalog { GardenNumber, is_in_tour, level_for }
 import ./level { Level }
 import ./night { Action, Effect, Night }
-import ./nursery { last_number }
-import ./tour { levels }
+import ./nursery
+import ./tour
 
-// The menu's row that follows those of the tour.
-pub const more_gardens_row = levels.size
+// The menu has a row for each garden of the tour, and then "More gardens".
+pub type MenuRow = garden(GardenNumber) | more_gardens
 
 pub type Screen =
-  | menu(selected: Size)
+  | menu(selected: MenuRow)
   | garden_question(Answer)
   | garden
   | quit_question  // the garden, with that question in place of the news
@@ -18,7 +19,7 @@ pub type Screen =
 // When Esc was pressed, and on which screen.
 pub data Escape { time: Duration, screen: Screen }
 
-pub type News = effect(Effect) | guide_restarted | no_such_garden | night_kept(level_index: Size)
+pub type News = effect(Effect) | guide_restarted | no_such_garden | night_kept(GardenNumber)
 
 // Which way to leaf through the gardens.
 pub type Way = next | previous
@@ -28,7 +29,7 @@ data Move { action: Action, is_guided: Bool }
 
 // What an undo brings back.
 data Snapshot {
-  level_index: Size,
+  number: GardenNumber,
   level: Level,
   night: Night,
   moves: List<Move>,
@@ -36,11 +37,11 @@ data Snapshot {
 }
 
 pub type App {
-  pub screen: Screen = :menu(0),
+  pub screen: Screen = :menu(:garden(1)),
   pub last_escape: Escape? = none,  // until the next key
-  pub readonly won_levels: Set<Size> = Set(),
-  pub readonly level_index: Size = 0,  // one less than the garden's number
-  pub readonly level: Level,           // kept, so that a restart needn't grow it again
+  pub readonly ticks: Set<GardenNumber> = Set(),
+  pub readonly number: GardenNumber = 1,
+  pub readonly level: Level,  // kept, so that a restart needn't grow it again
   pub readonly night: Night,
   pub readonly news: News = :effect(:nothing),
   moves: List<Move> = [],             // since this night's dusk
@@ -52,9 +53,9 @@ pub type App {
   claim every kept in @past { kept.moves.size == kept.level.turns - kept.night.turns_left }
 
   // The open garden is one of 1 to 999, and is the one that its number gives, even after an undo.
-  claim @level_index < 999 and identical(@level, level_at(@level_index))
+  claim 1 <= @number <= 999 and identical(@level, level_for(@number))
   claim every kept in @past {
-    kept.level_index < 999 and identical(kept.level, level_at(kept.level_index))
+    1 <= kept.number <= 999 and identical(kept.level, level_for(kept.number))
   }
 
   // Unless the night is won, only an undo costs a turn. Anything else keeps all that there was to
@@ -62,10 +63,10 @@ pub type App {
   claim every pub method except [undo] {
     if (old @night).outcome() != :won {
       if identical(@past, old @past) {
-        (old @moves).is_empty() or (@level_index == old @level_index and @moves == old @moves)
+        (old @moves).is_empty() or (@number == old @number and @moves == old @moves)
       } else {
         @past.last() is some(kept)
-          and (kept.level_index, kept.moves) == (old @level_index, old @moves)
+          and (kept.number, kept.moves) == (old @number, old @moves)
           and identical(kept.night, old @night)
           and identical(@past[..@past.size - 1], (old @past)[..])
       }
@@ -73,14 +74,13 @@ pub type App {
   }
 
 pub fn App.new(seed: u32) -> App {
-  App { level: levels[0], night: levels[0].begin(seed), seeds: random.new(seed) }
+  level = level_for(1)
+  App { level, night: level.begin(seed), seeds: random.new(seed) }
 }
 
 // Opens a garden at dusk. Undo keeps the old night, except that after a win it keeps nothing.
-pub fn App.begin(edit self, level_index: Size) {
-  require level_index < last_number
-
-  claim @moves.is_empty() and identical(@won_levels, old @won_levels)
+pub fn App.begin(edit self, number: GardenNumber) {
+  claim @moves.is_empty() and identical(@ticks, old @ticks)
   claim if (old @night).outcome() == :won {
     @past.is_empty()
   } else if (old @moves).is_empty() {
@@ -90,31 +90,27 @@ pub fn App.begin(edit self, level_index: Size) {
   }
 
   was_won = @is_won()
-  @begin_with_undo(level_index, level_at(level_index))
+  @begin_with_undo(number, level_for(number))
   if was_won { @past.clear() }
-  if @past.last() is some(kept) { @news = :night_kept(kept.level_index) }
+  if @past.last() is some(kept) { @news = :night_kept(kept.number) }
   @screen = :garden
-}
-
-fn level_at(index: Size) -> Level {
-  if index < levels.size { levels[index] } else { nursery.grow(index + 1) }
 }
 
 pub fn App.restart(edit self) {
   // Undo loses nothing, and gains the night as it stood, unless that had only just begun.
   claim if (old self).is_dusk() { identical(@past, old @past) } else { @undoes_to(old self) }
-  claim @moves.is_empty() and @level_index == old @level_index
+  claim @moves.is_empty() and @number == old @number
 
-  @begin_with_undo(@level_index, @level)
+  @begin_with_undo(@number, @level)
 }
 
-fn App.begin_with_undo(edit self, level_index: Size, take level: Level) {
-  proved require level_index < last_number and identical(level, level_at(level_index))
+fn App.begin_with_undo(edit self, number: GardenNumber, take level: Level) {
+  proved require identical(level, level_for(number))
 
   dusk = level.begin(@fresh_seed())
   was_dusk = @is_dusk()
   before = Snapshot {
-    level_index: replace(edit @level_index, level_index),
+    number: replace(edit @number, number),
     level: replace(edit @level, level),
     night: replace(edit @night, dusk),
     moves: replace(edit @moves, []),
@@ -135,85 +131,88 @@ pub fn App.turns_taken(self) -> Size { @moves.size }
 pub fn App.has_had_help(self) -> Bool { @moves.any(move => move.is_guided) }
 
 // Goes back to the open garden's night unless it's won, and otherwise begins one.
-pub fn App.open(edit self, level_index: Size) {
-  if level_index == @level_index and not @is_won() {
-    @screen = :garden
-  } else {
-    @begin(level_index)
-  }
+pub fn App.open(edit self, number: GardenNumber) {
+  if number == @number and not @is_won() { @screen = :garden } else { @begin(number) }
 }
 
-pub fn App.choose_row(edit self, row: Size) {
-  claim if row < 10 and row == old @level_index { @resumes_unless_won(old self) }
+pub fn App.choose_row(edit self, row: MenuRow) {
+  claim if row == :garden(old @number) { @resumes_unless_won(old self) }
 
-  if row == more_gardens_row { @screen = :garden_question(Answer()) } else { @open(row) }
+  match row {
+    :garden(number) => @open(number)
+    :more_gardens => @screen = :garden_question(Answer())
+  }
 }
 
 pub fn App.submit(edit self, typed: Answer) {
   // The open garden's number leads back to its night, and in a grown garden so does no number.
-  claim if typed.number() == old @level_index + 1 { @resumes_unless_won(old self) }
-  claim if typed.number() is none and old @level_index >= 10 { @resumes_unless_won(old self) }
+  claim if typed.number() == old @number { @resumes_unless_won(old self) }
+  claim if typed.number() is none and old @number > 10 { @resumes_unless_won(old self) }
 
-  number = typed.number() else @unfinished_number() else @suggested_number()
-  if 1 <= number <= last_number {
-    @open(number - 1)
-  } else {
-    @screen = :garden_question(Answer(follows_refusal: true))
+  wanted = typed.number() else @unfinished_number() else @suggested_number()
+  match GardenNumber.of(wanted) {
+    some(number) => @open(number)
+    none => @screen = :garden_question(Answer(follows_refusal: true))
   }
 }
 
 // The open garden's number, if it's a grown one whose night isn't won.
-pub fn App.unfinished_number(self) -> Size? {
-  if @level_index >= levels.size and not @is_won() { @level_index + 1 } else { none }
+pub fn App.unfinished_number(self) -> GardenNumber? {
+  if not is_in_tour(@number) and not @is_won() { @number } else { none }
 }
 
 // The lowest grown garden without a tick, or the first if they all have one.
-pub fn App.suggested_number(self) -> Size {
-  for index in levels.size..last_number {
-    if not @won_levels.has(index) { return index + 1 }
+pub fn App.suggested_number(self) -> GardenNumber {
+  for number in nursery.first_number..=nursery.last_number {
+    if not @ticks.has(number) { return number }
   }
 
-  levels.size + 1
+  nursery.first_number
 }
 
-pub fn App.is_tour_won(self) -> Bool {
-  @won_levels.count(index => index < levels.size) == levels.size
+pub fn App.is_tour_won(self) -> Bool { @ticks.count(is_in_tour) == tour.last_number }
+
+pub fn App.grown_ticks(self) -> Size { @ticks.count(number => not is_in_tour(number)) }
+
+pub fn App.show_menu(edit self) {
+  @screen = :menu(if is_in_tour(@number) { :garden(@number) } else { :more_gardens })
 }
-
-pub fn App.grown_ticks(self) -> Size { @won_levels.count(index => index >= levels.size) }
-
-pub fn App.show_menu(edit self) { @screen = :menu(min(@level_index, more_gardens_row)) }
 
 pub fn App.go_on(edit self) {
-  next = @level_index + 1
-  if next == levels.size or next == last_number { @show_menu() } else { @begin(next) }
+  if @number == tour.last_number or @number == nursery.last_number {
+    @show_menu()
+  } else {
+    @begin(@number + 1)
+  }
 }
 
 // Opens the neighboring garden.
 pub fn App.leaf(edit self, way: Way) {
   // It goes to the dusk of the very next number. Past either end, it only says that there's none.
-  claim if way is :next and old @level_index + 1 < 999 {
-    @level_index == old @level_index + 1 and @moves.is_empty()
-  } else if way is :previous and old @level_index + 1 > 1 {
-    @level_index == old @level_index - 1 and @moves.is_empty()
+  claim if way is :next and old @number < 999 {
+    @number == old @number + 1 and @moves.is_empty()
+  } else if way is :previous and old @number > 1 {
+    @number == old @number - 1 and @moves.is_empty()
   } else {
     identical(self, App { ..old self, news: :no_such_garden })
   }
 
-  claim identical(@won_levels, old @won_levels)
+  claim identical(@ticks, old @ticks)
 
   // It never costs a night that isn't won, even if the key repeats.
-  claim if @level_index != old @level_index and (old @night).outcome() != :won {
+  claim if @number != old @number and (old @night).outcome() != :won {
     if (old @moves).is_empty() { identical(@past, old @past) } else { @undoes_to(old self) }
   }
 
-  index = if way is :next { @level_index + 1 } else { @level_index - 1 }
-  if index < 0 or index >= last_number { @news = :no_such_garden } else { @begin(index) }
+  match GardenNumber.of(if way is :next { @number + 1 } else { @number - 1 }) {
+    some(neighbor) => @begin(neighbor)
+    none => @news = :no_such_garden
+  }
 }
 
 pub fn App.act(edit self, action: Action) {
   // The player's own moves don't wipe out the guide's, or earn a tick after them.
-  claim if (old self).was_guided() { @was_guided() and @won_levels == old @won_levels }
+  claim if (old self).was_guided() { @was_guided() and @ticks == old @ticks }
 
   @play(Move { action, is_guided: false })
 }
@@ -221,7 +220,7 @@ pub fn App.act(edit self, action: Action) {
 // Makes the walk's next move, or restarts if the night has left the walk.
 pub fn App.ask_guide(edit self) {
   // It never earns a tick or removes one, and any turn that it takes counts as help.
-  claim identical(@won_levels, old @won_levels)
+  claim identical(@ticks, old @ticks)
   claim if @news != :guide_restarted and @night.turns_left != old @night.turns_left {
     @was_guided()
   }
@@ -261,26 +260,25 @@ fn App.play(edit self, move: Move) {
   }
 
   // Just a win without help ticks the garden.
-  claim every index: Size {
-    @won_levels.has(index)
-      == ((old @won_levels).has(index)
-        or (index == @level_index
+  claim every number: GardenNumber {
+    @ticks.has(number)
+      == ((old @ticks).has(number)
+        or (number == @number
           and (old @night).outcome() is none
           and @night.outcome() == :won
           and not @was_guided()))
   }
 
-  claim if @was_guided() { identical(@won_levels, old @won_levels) }
+  claim if @was_guided() { identical(@ticks, old @ticks) }
 
-  before =
-    Frozen.of(Snapshot { level_index: @level_index, level: @level, night: @night, moves: @moves })
+  before = Frozen.of(Snapshot { number: @number, level: @level, night: @night, moves: @moves })
   effect = @night.act(move.action)
   @news = :effect(effect)
   if not effect.takes_a_turn() { return }
 
   @past.push(before)
   @moves.push(move)
-  if @is_won() and not @has_had_help() { @won_levels.add(@level_index) }
+  if @is_won() and not @has_had_help() { @ticks.add(@number) }
 }
 
 // The statues' whims are taken back too, so the same move has the same result again.
@@ -288,7 +286,7 @@ pub fn App.undo(edit self) {
   claim if (old @past).is_empty() { identical(self, old self) } else { (old self).undoes_to(self) }
 
   before = @past.pop() else return
-  @level_index = before.level_index
+  @number = before.number
   @level = before.level
   @night = before.night
   @moves = before.moves
@@ -319,7 +317,7 @@ spec fn App.undoes_to(self, earlier: App) -> Bool {
 // Whether the latest snapshot is of `earlier`, and the others are those that it had.
 spec fn App.keeps_night_of(self, earlier: App) -> Bool {
   latest = @past.last() else return false
-  latest.level_index == earlier.level_index
+  latest.number == earlier.number
     and identical(latest.level, earlier.level)
     and identical(latest.night, earlier.night)
     and latest.moves == earlier.moves

@@ -5,8 +5,8 @@ import ./samples
 
 test "undo takes back a turn, and the same move then has the same result" (seed: u32) {
   var app = App(seed)
-  app.begin(levels.size - 1)
-  for action in actions_for(samples.solution(levels.size)) {
+  app.begin(tour.last_number)
+  for action in actions_for(samples.solution(tour.last_number)) {
     before = known_of(app.night)
     app.act(action)
     after = known_of(app.night)
@@ -19,7 +19,7 @@ test "undo takes back a turn, and the same move then has the same result" (seed:
 
 test "undo skips what took no time, and stops at dusk" {
   var app = App(0)
-  app.begin(0)
+  app.begin(1)
   dusk = known_of(app.night)
   app.act(:wait)
   app.act(:walk(:east))
@@ -31,7 +31,7 @@ test "undo skips what took no time, and stops at dusk" {
 test "undo can't go back past the opening of a garden after a win" {
   var app = App(0)
   for action in actions_for(samples.solution(1)) { app.act(action) }
-  app.begin(each(0, 1))
+  app.begin(each(1, 2))
   dusk = known_of(app.night)
   app.undo()
   expect known_of(app.night) == dusk
@@ -43,7 +43,7 @@ fn App.dancer_at_dawn(edit self) -> Cell {
   @night.shade(0).keys()[0]
 }
 
-const canal = 3
+const canal = 4
 
 test "ties fall differently in each new night, and in each sitting" {
   var app = App(0), in_nights = Set<Cell>(), in_sittings = Set<Cell>()
@@ -109,16 +109,16 @@ test "ties fall differently each time that a garden is leafed to" {
 test "a garden is ticked only once it's won, and only then does opening it begin again" {
   var app = App(0)
   is_won = each(true, false)
-  walk: Text = if is_won { samples.solution(1) } else { ".".repeat(levels[0].turns) }
+  walk: Text = if is_won { samples.solution(1) } else { ".".repeat(tour.numbered(1).turns) }
   for action in actions_for(walk) {
-    expect app.won_levels.is_empty()
+    expect app.ticks.is_empty()
     app.act(action)
   }
 
   expect app.night.outcome() == if is_won { :won } else { :too_late }
-  app.open(0)
-  expect app.night.turns_left == if is_won { levels[0].turns } else { 0 }
-  expect app.won_levels.has(0) == is_won
+  app.open(1)
+  expect app.night.turns_left == if is_won { tour.numbered(1).turns } else { 0 }
+  expect app.ticks.has(1) == is_won
 }
 
 test "off the walk, the guide restarts with the ties and the undos that r would leave" (seed: u32) {
@@ -139,10 +139,10 @@ type Step = guide | act(Action) | finish | undo | restart
 type Diary = List<(Action, Bool)>
 
 test "the guide and the ticks go by the turns that still stand" (seed: u32, steps: [Step; 20]) {
-  index = seed % levels.size
-  walk = levels[index].walk
+  number = 1 + seed % tour.last_number
+  walk = tour.numbered(number).walk
   var app = App(seed), diary: Diary = [], earlier = List<Diary>(), is_ticked = false
-  app.begin(index)
+  app.begin(number)
   for step in steps {
     is_on_walk = diary.map(turn => turn.0) == walk.first_items(diary.size)
     var actions = List<Action>(), expected = copy app.night, restarts = false
@@ -170,16 +170,17 @@ test "the guide and the ticks go by the turns that still stand" (seed: u32, step
       :restart => app.restart()
     }
 
-    expect app.night.turns_left == levels[index].turns - diary.size
+    expect app.night.turns_left == tour.numbered(number).turns - diary.size
     expect app.moves.map(move => (move.action, move.is_guided)) == diary
-    expect app.won_levels.has(index) == is_ticked
+    expect app.ticks.has(number) == is_ticked
   }
 }
 
 test "only the tour's ten ticks put every garden in order, and only the others are counted" {
-  (first, end, is_tour_won, grown) =
-    each((0, 10, true, 0), (1, 11, false, 1), (10, 20, false, 10), (0, 999, true, 989))
-  app = App { ..App(0), won_levels: Set.of(List.filled_by(end - first, at => first + at)) }
+  (first, last, is_tour_won, grown) =
+    each((1, 10, true, 0), (2, 11, false, 1), (11, 20, false, 10), (1, 999, true, 989))
+  var app = App(0)
+  for number in first..=last { app.ticks.add(number) }
   expect app.is_tour_won() == is_tour_won and app.grown_ticks() == grown
 
   var player = Player()
@@ -193,7 +194,7 @@ test "an empty answer finds the one grown garden without a tick, or else 11" {
   (unticked, suggested) = each((11, 11), (12, 12), (999, 999), (3, 11))
   var app = App(0)
   for number in 1..=999 {
-    if number != unticked { app.won_levels.add(number - 1) }
+    if number != unticked { app.ticks.add(number) }
   }
 
   expect app.suggested_number() == suggested

@@ -1,7 +1,7 @@
 import ./player { Player, screen_after }
 import ./samples { alt, down, left, right, up, win_garden_1 }
 import ./screens { news_row, quit_question }
-import ./tour { levels }
+import ./tour
 
 // Moves
 
@@ -41,17 +41,17 @@ test "enter doesn't go on from a night that was lost" {
 
 test "the whole tour can be played from the keyboard" {
   var player = Player(u32(each(0..3)))
-  for number in 1..=levels.size {
+  for number in 1..=tour.last_number {
     expect player.type_in("\r{samples.solution(number)}").contains("Every statue is home")
   }
 
   menu = player.type_in("\r")
-  expect menu.count("✓") == levels.size and menu.contains("Every garden is in order")
+  expect menu.count("✓") == tour.last_number and menu.contains("Every garden is in order")
 }
 
 test "no keys break the screen" (seed: u32, choices: [u8; 30]) {
   keys = ["h", "j", "k", "l", "w", "a", "s", "d", " ", "u", "r", "g", "n", "p", "\r", "?", down]
-  var player = Player.in_garden(1 + seed % levels.size, seed)
+  var player = Player.in_garden(1 + seed % tour.last_number, seed)
   screen = player.type_in(choices.map(choice => keys[choice % keys.size]).join(""))
   expect screen.contains("q quit") and not screen.contains("…")
 }
@@ -71,8 +71,8 @@ test "q asks first, and only y quits" {
 }
 
 test "the question covers nothing but the news, even when the night has ended" {
-  number = each(1..=levels.size)
-  keys = " ".repeat(each(1, levels[number - 1].turns))
+  number = each(1..=tour.last_number)
+  keys = " ".repeat(each(1, tour.numbered(number).turns))
   var expected = screen_after(keys, garden: number).lines().map(line => "{line}")
   asking = screen_after("{keys}q", garden: number).lines().map(line => "{line}")
   expect asking[news_row].trim() == quit_question
@@ -105,7 +105,7 @@ test "a terminal that's too small says so, and no turn passes" {
   var player = Player.in_garden(1)
   player.terminal_size = each((79, 24), (80, 23))
   expect player.type_in(" ").contains("enlarge")
-  expect player.app.night.turns_left == levels[0].turns
+  expect player.app.night.turns_left == tour.numbered(1).turns
 }
 
 test "the question before quitting waits while the terminal is too small" {

@@ -2,12 +2,12 @@
 import ./player { Player, screen_after }
 import ./samples { more_gardens, thirty_waits, win_garden_1 }
 import ./screens { above_news, guide_restart, helped_win, shows_dusk }
-import ./tour { levels }
+import ./tour
 
 // The guide's moves
 
 test "the guide makes each walk's moves, and wins without a tick" {
-  number = each(1..=levels.size)
+  number = each(1..=tour.last_number)
   (walk, par) = samples.walk(number)
   var guided = Player.in_garden(number)
   var unaided = copy guided
@@ -42,7 +42,7 @@ test "keys that took no turn, or were undone, don't leave the walk" {
 test "a win with help removes no tick, and g leaves a win without help alone" {
   var player = Player()
   won = player.type_in("\r...u{win_garden_1}")
-  expect player.type_in("g") == won and player.app.won_levels.has(0)
+  expect player.type_in("g") == won and player.app.ticks.has(1)
   expect player.type_in("r{"g".repeat(12)}").contains(helped_win)
   expect player.type_in("?").contains("✓  1. ")
 }

@@ -1,4 +1,5 @@
 // What n and p do. src/undo.tests has getting a night back afterward.
+import ./app { MenuRow }
 import ./player { Player, screen_after }
 import ./samples { down, escape, more_gardens, paste, thirty_waits, win_garden_1 }
 import ./screens { above_news, helped_win, no_such_garden, shows_dusk, shows_garden }
@@ -14,8 +15,10 @@ test "n and p open the next and the previous garden, as the menu would" {
 }
 
 test "the tour and the grown gardens are one row, and the menu follows" {
-  (from, key, title, par, dawn, row) =
-    each((10, "n", "11. A Wild Garden", 11, 22, 10), (11, "p", "10. The Grand Parterre", 14, 72, 9))
+  (from, key, title, par, dawn, row) = each(
+    (10, "n", "11. A Wild Garden", 11, 22, MenuRow.more_gardens),
+    (11, "p", "10. The Grand Parterre", 14, 72, MenuRow.garden(10)),
+  )
 
   var player = Player.in_garden(from)
   expect shows_garden(player.type_in(key), title, par, dawn)
@@ -31,7 +34,7 @@ test "a garden that's leafed to has its own statues, par and walk" {
   expect player.app.night.garden.statues.size == 2
   expect player.type_in("g".repeat(10)).contains(helped_win)
   expect player.type_in(escape).contains("More gardens, 0 ticked")
-    and player.app.screen == :menu(10)
+    and player.app.screen == :menu(:more_gardens)
 }
 
 test "in mid-night n and p open a garden at dusk, even the one that was just left" {
@@ -77,14 +80,14 @@ test "n goes on from a lost night, without a tick" {
   var player = Player.in_garden(2)
   expect player.type_in(thirty_waits).contains("Dawn breaks")
   third = player.type_in("n")
-  expect shows_dusk(third, 3, kept: 2) and player.app.won_levels.is_empty()
+  expect shows_dusk(third, 3, kept: 2) and player.app.ticks.is_empty()
   expect third.contains("3. The Bishop's Lawn") and third.contains("Par 8")
 }
 
 test "n goes on from a win with help in garden 10, without a tick" {
   var player = Player.in_garden(10)
   expect player.type_in("g".repeat(14)).contains(helped_win)
-  expect player.type_in("n") == screen_after("", garden: 11) and player.app.won_levels.is_empty()
+  expect player.type_in("n") == screen_after("", garden: 11) and player.app.ticks.is_empty()
 }
 
 // Where they do nothing
@@ -106,7 +109,7 @@ test "n and p do nothing in the menu, at Which garden, or while the terminal is 
 
   menu = player.type_in(escape)
   expect player.type_in(key) == menu
-    and player.app.screen == :menu(1)
-    and player.app.level_index == 1
+    and player.app.screen == :menu(:garden(2))
+    and player.app.number == 2
   expect player.type_in("{more_gardens}1n2p\r") == screen_after("", garden: 12)
 }

@@ -2,7 +2,7 @@
 import ./player { Player, screen_after }
 import ./samples { alt, backspace, down, escape, more_gardens, paste, thirty_waits }
 import ./screens { helped_win, news_in, no_such_garden, shows_dusk, shows_garden, which_garden }
-import ./tour { levels }
+import ./tour
 
 // The menu
 
@@ -10,7 +10,7 @@ test "the menu opens the garden that's chosen" {
   var player = Player()
   menu = player.screen()
   expect menu.contains("The Grand Parterre") and menu.contains("Bishop:") and not menu.contains("…")
-  expect player.type_in("{down}\r").contains(levels[1].advice)
+  expect player.type_in("{down}\r").contains(tour.numbered(2).advice)
 }
 
 test "the menu gives the bishop's rule, and still fits 80 by 24" {
@@ -134,7 +134,8 @@ test "the question resumes a night that's under way, with its undos" {
   after_one = player.type_in("g")
   after_two = player.type_in("g")
   for keys in [Text(escape), "\r12{escape}"] {
-    expect player.type_in(keys).contains("More gardens") and player.app.screen == :menu(10)
+    expect player.type_in(keys).contains("More gardens")
+      and player.app.screen == :menu(:more_gardens)
   }
 
   expect player.type_in("\r{each("11", "")}\r") == after_two
@@ -144,7 +145,7 @@ test "the question resumes a night that's under way, with its undos" {
 test "a night of the tour outlasts a refusal and Esc, which leaves More gardens chosen" {
   var player = Player()
   _ = player.type_in("\rdj?{more_gardens}0\r{escape}")
-  expect player.app.screen == :menu(10)
+  expect player.app.screen == :menu(:more_gardens)
   expect player.type_in("\r1\r") == screen_after("dj")
 }
 
@@ -202,5 +203,6 @@ test "enter goes on from 998 to 999, and from there to the menu" {
   _ = player.type_in(samples.walk(998).0)
   expect player.type_in("\r").contains(" 999. ")
   _ = player.type_in(samples.walk(999).0)
-  expect player.type_in("\r").contains("More gardens, 2 ticked") and player.app.screen == :menu(10)
+  expect player.type_in("\r").contains("More gardens, 2 ticked")
+    and player.app.screen == :menu(:more_gardens)
 }

@@ -149,7 +149,7 @@ test "she learns by backing into a shaded cell, whether or not the statue is the
 
 // The night after this walk from dusk, in the garden that the menu gives this number.
 fn night_after(garden_number: Int, walk: Str, seed: u32) -> Night {
-  var night = tour.levels[garden_number - 1].begin(seed)
+  var night = tour.numbered(garden_number).begin(seed)
   for action in actions_for(walk) { _ = night.act(action) }
   night
 }
@@ -266,9 +266,9 @@ test "the map holds just what she could deduce" (seed: u32, actions: [Action; 8]
 }
 
 test "the map holds just what she could deduce, all through the tour" {
-  index = each(0..tour.levels.size)
-  var night = tour.levels[index].begin(u32(each(0..2)))
-  night.play_and_deduce(actions_for(samples.solution(index + 1)))
+  number = each(1..=tour.last_number)
+  var night = tour.numbered(number).begin(u32(each(0..2)))
+  night.play_and_deduce(actions_for(samples.solution(number)))
   expect night.outcome() == :won
 }
 
@@ -307,8 +307,8 @@ fn always_wins(start: Night, actions: [Action]) -> Bool {
 }
 
 test "every garden can be won before dawn, however the ties fall" {
-  index = each(0..tour.levels.size)
-  expect always_wins(tour.levels[index].begin(0), actions_for(samples.solution(index + 1)))
+  number = each(1..=tour.last_number)
+  expect always_wins(tour.numbered(number).begin(0), actions_for(samples.solution(number)))
 }
 
 test "each walk of the tour wins however the ties fall, and only at its last move" {

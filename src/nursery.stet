@@ -15,6 +15,7 @@ import ./shortcuts { all_actions, fewest_turns }
 import ./sketch { Sketch }
 import ./tour
 
+pub const first_number = tour.last_number + 1
 pub const last_number = 999
 const first_with_three_statues = 100
 const max_par = 16
@@ -23,7 +24,7 @@ const max_par = 16
 const max_open_positions = 4
 
 pub fn grow(number: Size) -> Level {
-  require tour.levels.size < number <= last_number
+  require first_number <= number <= last_number
 
   claim surely_wins(garden_of(result.plan), dusk_in(garden_of(result.plan)), result.walk)
   claim shortcuts.has_none(garden_of(result.plan), result.walk.size, result.turns)

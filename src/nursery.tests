@@ -58,5 +58,5 @@ test "trying every row of moves finds no shortcut" {
 }
 
 test "trying every row of moves does find a win in the tour" {
-  expect could_win(garden_of(tour.levels[1].plan), "hjkl.", 9)
+  expect could_win(garden_of(tour.numbered(2).plan), "hjkl.", 9)
 }

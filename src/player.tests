@@ -2,6 +2,7 @@
 import extra/term_ui as ui
 import extra/tui { Frame }
 import ./app { App }
+import ./catalog { GardenNumber }
 import ./garden { Gardener }
 import ./grid { Cell }
 import ./night { Night }
@@ -13,9 +14,9 @@ pub type Player { pub app: App, pub terminal_size: (Int, Int) = (80, 24), clock:
 pub fn Player.new(seed: u32 = 0) -> Player { Player { app: App(seed) } }
 
 // A fresh run, at dusk in the garden with that number.
-pub fn Player.in_garden(number: Int, seed: u32 = 0) -> Player {
+pub fn Player.in_garden(number: GardenNumber, seed: u32 = 0) -> Player {
   var player = Player(seed)
-  player.app.begin(number - 1)
+  player.app.begin(number)
   player
 }
 
@@ -43,7 +44,7 @@ fn Player.send(edit self, keys: Str) -> Reply {
 }
 
 // The screen of a fresh run, once these keys are typed at dusk in that garden.
-pub fn screen_after(keys: Str, garden: Int = 1) -> Text {
+pub fn screen_after(keys: Str, garden: GardenNumber = 1) -> Text {
   var player = Player.in_garden(garden)
   player.type_in(keys)
 }

@@ -1,8 +1,8 @@
 // Gardens, walks and keys for other tests to use.
 import random
+import ./catalog { level_for }
 import ./garden { Garden }
 import ./notation { actions_for }
-import ./player { Player }
 
 // A small, crowded garden with all of the statues. It may well be impossible to win.
 pub fn random_garden(seed: u32) -> Garden {
@@ -39,7 +39,7 @@ pub table walk(garden: Int) -> (Str, Int) {
 test "the walks that are written out here are the game's own" {
   number = each(1, 2, 3, 4, 5, 6, 7, 8, 9, 10, 11, 437, 998, 999)
   (keys, par) = walk(number)
-  level = Player.in_garden(number).app.level
+  level = level_for(number)
   expect level.walk == actions_for(keys) and level.par() == par
 }
 

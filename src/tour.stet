@@ -2,6 +2,11 @@
 import ./level { Level }
 import ./notation { actions_for }
 
+pub const last_number = levels.size
+
+// The first is number 1.
+pub fn numbered(number: Int) -> read Level { levels[number - 1] }
+
 // A plan of up to 11 by 9 cells fits a terminal of 80 by 24.
 pub const levels: List<Level> = [
   Level {

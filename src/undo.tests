@@ -5,7 +5,7 @@ import ./samples { down, end, home, more_gardens, thirty_waits, up, win_garden_1
 import ./screens {
   above_news, helped_win, news_in, no_such_garden, shows_dusk, shows_garden, way_back,
 }
-import ./tour { levels }
+import ./tour
 
 // Turns and restarts
 
@@ -39,7 +39,7 @@ test "a restart can still be taken back after dawn and reading the rules" {
 
 test "undo goes back through every turn and restart, in order" (seed: u32, choices: [u8; 30]) {
   keys = "hjklwasd rru".char_list()
-  var player = Player.in_garden(1 + seed % levels.size, seed), earlier = List<Night>()
+  var player = Player.in_garden(1 + seed % tour.last_number, seed), earlier = List<Night>()
   for key in choices.map(choice => keys[choice % keys.size]) + List.filled(choices.size, 'u') {
     before = player.app.night
     _ = player.type_in("{key}")
@@ -98,7 +98,7 @@ test "a night that's brought back keeps its help, and ticks only its own garden"
   first = if is_helped { "g" } else { walk[..1] }
   won = player.type_in("{first}{each("n", "p")}u{walk[1..]}")
   expect won.contains(if is_helped { helped_win } else { "home in 11 turns (par 11)" })
-  expect player.app.won_levels.keys() == if is_helped { [] } else { [10] }
+  expect player.app.ticks.keys() == if is_helped { [] } else { [11] }
   expect player.type_in("r") == screen_after("", garden: 11)
 }
 
@@ -199,13 +199,13 @@ test "a garden opens with news just when u would bring back a night" {
   _ = player.type_in(each("\r", "\rdjn"))
   for _ in 0..2 {
     keys = errands[each(0..errands.size)].join("")
-    level_index = player.app.level_index
+    number = player.app.number
     news = news_in(player.type_in(keys))
-    if keys == "u" or player.app.level_index == level_index { continue }
+    if keys == "u" or player.app.number == number { continue }
 
     var undone = copy player.app
     undone.undo()
-    expect news == if undone.turns_taken() > 0 { way_back(undone.level_index + 1) } else { "" }
+    expect news == if undone.turns_taken() > 0 { way_back(undone.number) } else { "" }
   }
 }
 
@@ -213,13 +213,12 @@ test "u goes back through every turn since a won night was left" (seed: u32, cho
   var player = Player(seed), earlier = List<Text>()
   var screen = player.type_in("\r")
   for keys in choices.flat_map(choice => errands[choice % errands.size]) {
-    (before, level_index, turns) =
-      (above_news(screen), player.app.level_index, player.app.turns_taken())
+    (before, number, turns) = (above_news(screen), player.app.number, player.app.turns_taken())
     was_won = screen.contains("Every statue is home")
     screen = player.type_in(keys)
     if keys == "u" {
       expect above_news(screen) == (earlier.pop() else before)
-    } else if (player.app.level_index, player.app.turns_taken()) != (level_index, turns) {
+    } else if (player.app.number, player.app.turns_taken()) != (number, turns) {
       if turns > 0 or player.app.turns_taken() > 0 { earlier.push(before) }
       if was_won and keys != "r" { earlier.clear() }
     }

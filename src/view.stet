@@ -2,14 +2,14 @@
 import extra/term_ui as ui
 import extra/tui { Key, Run, Style }
 import ./answer { Answer }
-import ./app { App, Escape, News, more_gardens_row }
+import ./app { App, Escape, MenuRow, News }
 import ./gait { Gait }
 import ./garden { Figure }
 import ./controls { action_for }
 import ./night { Effect, Night }
 import ./nursery { last_number }
 import ./picture
-import ./tour { levels }
+import ./tour
 
 const muted = Style { color: :numbered(246) }
 const strong = Style { bold: true }
@@ -68,7 +68,7 @@ const rules: List<Text> = [
   "You see only what's ahead and lit, by your lantern or a lamp. Hedges hide things. Your gaze bounces off a pool's edge, and then needs no light.",
 ]
 
-fn menu_screen(edit app: App, selected: Size) {
+fn menu_screen(edit app: App, selected: MenuRow) {
   ui.spacer()
   ui.label("P U T T I N G   B A C K   T H E   S T A T U E S", style: strong, align: :center)
   if app.is_tour_won() {
@@ -89,18 +89,27 @@ fn menu_screen(edit app: App, selected: Size) {
   if ui.is_pressed(:char('q')) { ui.quit() }
 }
 
-fn garden_list(edit app: App, selected: Size) {
-  rows = more_gardens_row + 1
-  chosen =
-    ui.list("gardens", rows, selected, height: :fixed(rows), row => ui.label(menu_row(app, row)))
-  app.screen = :menu(chosen)
-  if ui.is_pressed(:enter) { app.choose_row(chosen) }
+const menu_rows: List<MenuRow> =
+  List.filled_by(tour.last_number, at => MenuRow.garden(at + 1)) + [:more_gardens]
+
+fn garden_list(edit app: App, selected: MenuRow) {
+  position = menu_rows.find(selected) else panic("the menu has no such row")
+  chosen = ui.list("gardens", menu_rows.size, position, height: :fixed(menu_rows.size), at => {
+    ui.label(describe_row(app, menu_rows[at]))
+  })
+
+  app.screen = :menu(menu_rows[chosen])
+  if ui.is_pressed(:enter) { app.choose_row(menu_rows[chosen]) }
 }
 
-fn menu_row(app: App, row: Size) -> Text {
-  if row == more_gardens_row { return "  More gardens, {app.grown_ticks()} ticked" }
-  tick = if app.won_levels.has(row) { "✓" } else { " " }
-  "{tick} {"{row + 1}".pad_start(2)}. {levels[row].title}"
+fn describe_row(app: App, row: MenuRow) -> Text {
+  match row {
+    :garden(number) => {
+      tick = if app.ticks.has(number) { "✓" } else { " " }
+      "{tick} {"{number}".pad_start(2)}. {tour.numbered(number).title}"
+    }
+    :more_gardens => "  More gardens, {app.grown_ticks()} ticked"
+  }
 }
 
 fn how_to_play() {
@@ -150,7 +159,7 @@ fn question_keys(edit app: App) {
       // Some terminals send Ctrl-H for Backspace.
       :key(:backspace, _) | :key(:char('h'), :ctrl) => typed.backspace()
       :key(:enter, :plain) => app.submit(typed)
-      :key(:escape, :plain) => app.screen = :menu(more_gardens_row)
+      :key(:escape, :plain) => app.screen = :menu(:more_gardens)
       else => return false
     }
 
@@ -159,7 +168,7 @@ fn question_keys(edit app: App) {
 }
 
 fn garden_screen(edit app: App) {
-  ui.label("{app.level_index + 1}. {app.level.title}", style: strong, align: :center)
+  ui.label("{app.number}. {app.level.title}", style: strong, align: :center)
   ui.label(app.level.advice, style: muted, align: :center)
   ui.spacer()
   map_and_sidebar(app.night, app.level.par())
@@ -295,7 +304,7 @@ fn describe_news(news: News) -> Text {
     :effect(effect) => describe(effect)
     :guide_restarted => "The guide starts from dusk. Press g again, or u to go back."
     :no_such_garden => garden_refusal
-    :night_kept(level_index) => "Press u to go back to your night in garden {level_index + 1}."
+    :night_kept(number) => "Press u to go back to your night in garden {number}."
   }
 }
 

@@ -5,12 +5,12 @@ import ./plain
 import ./player { Player, screen_after }
 import ./samples { win_garden_1 }
 import ./screens { keys_row }
-import ./tour { levels }
+import ./tour
 
 // The whole screen
 
 test "the screen shows the whole map, and each statue's whereabouts under its name" {
-  number = each(1..=levels.size)
+  number = each(1..=tour.last_number)
   var player = Player.in_garden(number)
   for action in actions_for(samples.solution(number)) {
     player.app.act(action)
@@ -33,9 +33,9 @@ test "the screen shows the whole map, and each statue's whereabouts under its na
 }
 
 test "every garden fits 80 by 24" {
-  number = each(1..=levels.size)
+  number = each(1..=tour.last_number)
   screen = screen_after("", garden: number)
-  expect screen.contains(levels[number - 1].advice) and screen.contains("q quit")
+  expect screen.contains(tour.numbered(number).advice) and screen.contains("q quit")
   expect screen.contains("g guide")
   expect not screen.contains("…")
 }
@@ -113,7 +113,7 @@ test "the key shows each mark in the colors that it has on the map" {
 }
 
 test "the sidebar shows the par, and the walk wins in that many turns" {
-  number = each(1..=levels.size)
+  number = each(1..=tour.last_number)
   (walk, par) = samples.walk(number)
   expect screen_after("", garden: number).lines().any(line => line.ends_with(" Par {par}"))
   expect screen_after(walk, garden: number).contains("home in {par} turns (par {par})!")
