@@ -5,42 +5,42 @@ import ./samples
 
 test "undo takes back a turn, and the same move then has the same result" (seed: u32) {
   var app = App(seed)
-  app.begin(tour.last_number)
+  app.open_at_dusk(tour.last_number)
   for action in actions_for(samples.solution(tour.last_number)) {
-    before = known_of(app.night)
+    before = known_of(app.current.night)
     app.act(action)
-    after = known_of(app.night)
+    after = known_of(app.current.night)
     app.undo()
-    expect known_of(app.night) == before
+    expect known_of(app.current.night) == before
     app.act(action)
-    expect known_of(app.night) == after
+    expect known_of(app.current.night) == after
   }
 }
 
 test "undo skips what took no time, and stops at dusk" {
   var app = App(0)
-  app.begin(1)
-  dusk = known_of(app.night)
+  app.open_at_dusk(1)
+  dusk = known_of(app.current.night)
   app.act(:wait)
   app.act(:walk(:east))
-  expect app.news == :effect(:blocked(:hedge))
+  expect app.current.news == :effect(:blocked(:hedge))
   for _ in 0..each(1, 2) { app.undo() }
-  expect known_of(app.night) == dusk
+  expect known_of(app.current.night) == dusk
 }
 
 test "undo can't go back past the opening of a garden after a win" {
   var app = App(0)
   for action in actions_for(samples.solution(1)) { app.act(action) }
-  app.begin(each(1, 2))
-  dusk = known_of(app.night)
+  app.open_at_dusk(each(1, 2))
+  dusk = known_of(app.current.night)
   app.undo()
-  expect known_of(app.night) == dusk
+  expect known_of(app.current.night) == dusk
 }
 
 // Waits for dawn by the canal, where ties decide which cell the dancer ends in, and returns that.
 fn App.dancer_at_dawn(edit self) -> Cell {
-  while @night.outcome() is none { @act(:wait) }
-  @night.shade(0).keys()[0]
+  while @current.night.outcome() is none { @act(:wait) }
+  @current.night.shade(0).keys()[0]
 }
 
 const canal = 4
@@ -48,11 +48,11 @@ const canal = 4
 test "ties fall differently in each new night, and in each sitting" {
   var app = App(0), in_nights = Set<Cell>(), in_sittings = Set<Cell>()
   for seed in 0..16 {
-    app.begin(canal)
+    app.open_at_dusk(canal)
     in_nights.add(app.dancer_at_dawn())
 
     var other = App(u32(seed))
-    other.begin(canal)
+    other.open_at_dusk(canal)
     in_sittings.add(other.dancer_at_dawn())
   }
 
@@ -61,7 +61,7 @@ test "ties fall differently in each new night, and in each sitting" {
 
 test "undo doesn't change how the ties that she can't see will fall" (seed: u32, undone: u8) {
   var app = App(seed)
-  app.begin(canal)
+  app.open_at_dusk(canal)
   first = app.dancer_at_dawn()
   for _ in 0..undone { app.undo() }
   expect app.dancer_at_dawn() == first
@@ -69,7 +69,7 @@ test "undo doesn't change how the ties that she can't see will fall" (seed: u32,
 
 test "ties fall differently after each restart, even one at dusk" {
   var app = App(0), after_dawn = Set<Cell>(), after_dusk = Set<Cell>()
-  app.begin(canal)
+  app.open_at_dusk(canal)
   for _ in 0..16 {
     after_dawn.add(app.dancer_at_dawn())
     app.restart()
@@ -86,7 +86,7 @@ test "ties fall differently after each restart, even one at dusk" {
 
 test "taking back a restart brings back the old night's ties" (seed: u32, waits: u8) {
   var app = App(seed)
-  app.begin(canal)
+  app.open_at_dusk(canal)
   for _ in 0..=waits % 8 { app.act(:wait) }
   var unslipped = copy app
   app.restart()
@@ -96,7 +96,7 @@ test "taking back a restart brings back the old night's ties" (seed: u32, waits:
 
 test "ties fall differently each time that a garden is leafed to" {
   var app = App(0), ends = Set<Cell>()
-  app.begin(canal)
+  app.open_at_dusk(canal)
   for _ in 0..16 {
     app.leaf(:next)
     app.leaf(:previous)
@@ -115,15 +115,15 @@ test "a garden is ticked only once it's won, and only then does opening it begin
     app.act(action)
   }
 
-  expect app.night.outcome() == if is_won { :won } else { :too_late }
-  app.open(1)
-  expect app.night.turns_left == if is_won { tour.numbered(1).turns } else { 0 }
+  expect app.current.night.outcome() == if is_won { :won } else { :too_late }
+  app.resume_or_open(1)
+  expect app.current.night.turns_left == if is_won { tour.numbered(1).turns } else { 0 }
   expect app.ticks.has(1) == is_won
 }
 
 test "off the walk, the guide restarts with the ties and the undos that r would leave" (seed: u32) {
   var guided = App(seed)
-  guided.begin(canal)
+  guided.open_at_dusk(canal)
   guided.act(:wait)
   var restarted = copy guided
   guided.ask_guide()
@@ -142,12 +142,12 @@ test "the guide and the ticks go by the turns that still stand" (seed: u32, step
   number = 1 + seed % tour.last_number
   walk = tour.numbered(number).walk
   var app = App(seed), diary: Diary = [], earlier = List<Diary>(), is_ticked = false
-  app.begin(number)
+  app.open_at_dusk(number)
   for step in steps {
     is_on_walk = diary.map(turn => turn.0) == walk.first_items(diary.size)
-    var actions = List<Action>(), expected = copy app.night, restarts = false
+    var actions = List<Action>(), expected = copy app.current.night, restarts = false
     match step {
-      :guide if app.night.outcome() == :won => {}
+      :guide if app.current.night.outcome() == :won => {}
       :guide if is_on_walk => actions.push(walk[diary.size])
       :guide | :restart => restarts = true
       :act(action) => actions.push(action)
@@ -170,8 +170,8 @@ test "the guide and the ticks go by the turns that still stand" (seed: u32, step
       :restart => app.restart()
     }
 
-    expect app.night.turns_left == tour.numbered(number).turns - diary.size
-    expect app.moves.map(move => (move.action, move.is_guided)) == diary
+    expect app.current.night.turns_left == tour.numbered(number).turns - diary.size
+    expect app.current.moves.map(move => (move.action, move.is_guided)) == diary
     expect app.ticks.has(number) == is_ticked
   }
 }

@@ -105,7 +105,7 @@ test "a terminal that's too small says so, and no turn passes" {
   var player = Player.in_garden(1)
   player.terminal_size = each((79, 24), (80, 23))
   expect player.type_in(" ").contains("enlarge")
-  expect player.app.night.turns_left == tour.numbered(1).turns
+  expect player.app.current.night.turns_left == tour.numbered(1).turns
 }
 
 test "the question before quitting waits while the terminal is too small" {

@@ -16,7 +16,7 @@ test "the guide makes each walk's moves, and wins without a tick" {
   }
 
   won = guided.screen()
-  expect won.contains(helped_win) and guided.app.turns_taken() == par
+  expect won.contains(helped_win) and guided.app.current.turns_taken() == par
   expect guided.type_in("g") == won and guided.type_in("k ") == won
   expect not guided.type_in("?").contains("✓")
 }

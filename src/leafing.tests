@@ -29,9 +29,10 @@ test "a garden that's leafed to has its own statues, par and walk" {
   var player = Player.in_garden(98)
   hundredth = player.type_in("nn")
   expect shows_garden(hundredth, "100. A Wild Garden", par: 15, dawn: 30)
-  expect hundredth == screen_after("", garden: 100) and player.app.night.garden.statues.size == 3
+  expect hundredth == screen_after("", garden: 100)
+    and player.app.current.night.garden.statues.size == 3
   expect shows_garden(player.type_in("p"), "99. A Wild Garden", par: 10, dawn: 20)
-  expect player.app.night.garden.statues.size == 2
+  expect player.app.current.night.garden.statues.size == 2
   expect player.type_in("g".repeat(10)).contains(helped_win)
   expect player.type_in(escape).contains("More gardens, 0 ticked")
     and player.app.screen == :menu(:more_gardens)
@@ -110,6 +111,6 @@ test "n and p do nothing in the menu, at Which garden, or while the terminal is 
   menu = player.type_in(escape)
   expect player.type_in(key) == menu
     and player.app.screen == :menu(:garden(2))
-    and player.app.number == 2
+    and player.app.current.number == 2
   expect player.type_in("{more_gardens}1n2p\r") == screen_after("", garden: 12)
 }

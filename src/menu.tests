@@ -86,9 +86,9 @@ test "a grown garden is the same in two runs, fits 80 by 24, and is won by the g
   dusk = player.type_in("{more_gardens}{number}\r")
   expect other.type_in("{more_gardens}12\r?\r{number}\r") == dusk
 
-  par = player.app.level.par()
+  par = player.app.current.level.par()
   expect dusk.contains(" {number}. ")
-    and dusk.contains(player.app.level.advice)
+    and dusk.contains(player.app.current.level.advice)
     and not dusk.contains("…")
   expect dusk.contains("Par {par}") and dusk.contains("Dawn in {2 * par} turns")
   expect not player.type_in("g".repeat(par - 1)).contains("Every statue is home")

@@ -16,7 +16,7 @@ pub fn Player.new(seed: u32 = 0) -> Player { Player { app: App(seed) } }
 // A fresh run, at dusk in the garden with that number.
 pub fn Player.in_garden(number: GardenNumber, seed: u32 = 0) -> Player {
   var player = Player(seed)
-  player.app.begin(number)
+  player.app.open_at_dusk(number)
   player
 }
 

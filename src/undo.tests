@@ -41,12 +41,12 @@ test "undo goes back through every turn and restart, in order" (seed: u32, choic
   keys = "hjklwasd rru".char_list()
   var player = Player.in_garden(1 + seed % tour.last_number, seed), earlier = List<Night>()
   for key in choices.map(choice => keys[choice % keys.size]) + List.filled(choices.size, 'u') {
-    before = player.app.night
+    before = player.app.current.night
     _ = player.type_in("{key}")
     match key {
-      'u' => expect known_of(player.app.night) == known_of(earlier.pop() else before)
-      'r' => if before.turns_left < player.app.level.turns { earlier.push(before) }
-      else => if player.app.night.turns_left < before.turns_left { earlier.push(before) }
+      'u' => expect known_of(player.app.current.night) == known_of(earlier.pop() else before)
+      'r' => if before.turns_left < player.app.current.level.turns { earlier.push(before) }
+      else => if player.app.current.night.turns_left < before.turns_left { earlier.push(before) }
     }
   }
 }
@@ -174,7 +174,8 @@ test "no one key costs a night that's under way" {
     expect ["", "u", "\r", "k"].any(mend => {
       var mended = copy player
       _ = mended.type_in(mend)
-      mended.app.screen is :garden and known_of(mended.app.night) == known_of(playing.app.night)
+      mended.app.screen is :garden
+        and known_of(mended.app.current.night) == known_of(playing.app.current.night)
     })
   }
 }
@@ -199,13 +200,14 @@ test "a garden opens with news just when u would bring back a night" {
   _ = player.type_in(each("\r", "\rdjn"))
   for _ in 0..2 {
     keys = errands[each(0..errands.size)].join("")
-    number = player.app.number
+    number = player.app.current.number
     news = news_in(player.type_in(keys))
-    if keys == "u" or player.app.number == number { continue }
+    if keys == "u" or player.app.current.number == number { continue }
 
     var undone = copy player.app
     undone.undo()
-    expect news == if undone.turns_taken() > 0 { way_back(undone.number) } else { "" }
+    expect news
+      == if undone.current.turns_taken() > 0 { way_back(undone.current.number) } else { "" }
   }
 }
 
@@ -213,13 +215,14 @@ test "u goes back through every turn since a won night was left" (seed: u32, cho
   var player = Player(seed), earlier = List<Text>()
   var screen = player.type_in("\r")
   for keys in choices.flat_map(choice => errands[choice % errands.size]) {
-    (before, number, turns) = (above_news(screen), player.app.number, player.app.turns_taken())
+    (before, number, turns) =
+      (above_news(screen), player.app.current.number, player.app.current.turns_taken())
     was_won = screen.contains("Every statue is home")
     screen = player.type_in(keys)
     if keys == "u" {
       expect above_news(screen) == (earlier.pop() else before)
-    } else if (player.app.number, player.app.turns_taken()) != (number, turns) {
-      if turns > 0 or player.app.turns_taken() > 0 { earlier.push(before) }
+    } else if (player.app.current.number, player.app.current.turns_taken()) != (number, turns) {
+      if turns > 0 or player.app.current.turns_taken() > 0 { earlier.push(before) }
       if was_won and keys != "r" { earlier.clear() }
     }
   }

@@ -2,7 +2,8 @@
 import extra/term_ui as ui
 import extra/tui { Key, Run, Style }
 import ./answer { Answer }
-import ./app { App, Escape, MenuRow, News }
+import ./app { App, Escape, MenuRow }
+import ./attempt { Attempt, News }
 import ./gait { Gait }
 import ./garden { Figure }
 import ./controls { action_for }
@@ -168,10 +169,10 @@ fn question_keys(edit app: App) {
 }
 
 fn garden_screen(edit app: App) {
-  ui.label("{app.number}. {app.level.title}", style: strong, align: :center)
-  ui.label(app.level.advice, style: muted, align: :center)
+  ui.label("{app.current.number}. {app.current.level.title}", style: strong, align: :center)
+  ui.label(app.current.level.advice, style: muted, align: :center)
   ui.spacer()
-  map_and_sidebar(app.night, app.level.par())
+  map_and_sidebar(app.current.night, app.current.level.par())
   ui.spacer()
   news_line(app)
   ui.label(
@@ -209,7 +210,7 @@ fn play_keys(edit app: App) {
   if ui.is_pressed(:char('p')) { app.leaf(:previous) }
   if ui.is_pressed(:char('q')) { app.screen = :quit_question }
   if ui.is_pressed(:escape) or ui.is_pressed(:char('?')) { app.show_menu() }
-  if app.night.outcome() == :won and ui.is_pressed(:enter) { app.go_on() }
+  if app.current.is_won() and ui.is_pressed(:enter) { app.go_on() }
 }
 
 fn map_and_sidebar(night: Night, par: Size) {
@@ -278,25 +279,25 @@ fn whereabouts(night: Night, index: Size) -> Text {
 }
 
 fn news_line(app: App) {
-  (news, style) = match app.night.outcome() {
+  (news, style) = match app.current.night.outcome() {
     _ if app.screen is :quit_question =>
       (Text("Quit? Press y to quit, or any other key to play on."), strong)
-    some(:won) => (describe_win(app), good_news)
+    some(:won) => (describe_win(app.current), good_news)
     some(:too_late) =>
       (Text("Dawn breaks on an empty pedestal. Press u to undo, or r to restart."), bad_news)
-    none => (describe_news(app.news), Style {})
+    none => (describe_news(app.current.news), Style {})
   }
 
   ui.label(news, style: style, align: :center)
 }
 
-fn describe_win(app: App) -> Text {
-  if app.has_had_help() {
+fn describe_win(won: Attempt) -> Text {
+  if won.has_had_help() {
     return "Every statue is home, with help. Press enter to go on."
   }
 
-  turns = app.turns_taken().with_noun("turn", "turns")
-  "Every statue is home in {turns} (par {app.level.par()})! Press enter to go on."
+  turns = won.turns_taken().with_noun("turn", "turns")
+  "Every statue is home in {turns} (par {won.level.par()})! Press enter to go on."
 }
 
 fn describe_news(news: News) -> Text {

@@ -14,7 +14,7 @@ test "the screen shows the whole map, and each statue's whereabouts under its na
   var player = Player.in_garden(number)
   for action in actions_for(samples.solution(number)) {
     player.app.act(action)
-    night = player.app.night
+    night = player.app.current.night
     lines = player.screen().lines().map(line => "{line}")
 
     var map = tui.Frame((night.garden.width * 5, night.garden.height * 2))
@@ -97,7 +97,7 @@ test "the key shows each mark in the colors that it has on the map" {
   var player = Player.in_garden(10)  // At dusk, this garden has every kind of ground.
   screen = player.frame()
   var map = tui.Frame((80, 24))
-  picture.draw(edit map, player.app.night)
+  picture.draw(edit map, player.app.current.night)
 
   (mark, meaning) = each(
     ("·", "in sight"),
