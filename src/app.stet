@@ -16,15 +16,11 @@ pub type Screen =
   | garden
   | quit_question  // the garden, with that question in place of the news
 
-// When Esc was pressed, and on which screen.
-pub data Escape { time: Duration, screen: Screen }
-
 // Which way to leaf through the gardens.
 pub type Way = next | previous
 
 pub type App {
   pub screen: Screen = :menu(:garden(1)),
-  pub last_escape: Escape? = none,                // until the next key
   pub readonly ticks: Set<GardenNumber> = Set(),  // the gardens that were won without help
   pub readonly current: Attempt,
   past: List<Frozen<Attempt>> = [],  // for undo, back through turns, restarts and other gardens

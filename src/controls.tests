@@ -1,3 +1,4 @@
+import ./night { Action }
 import ./player { Player, screen_after }
 import ./samples { alt, down, left, right, up, win_garden_1 }
 import ./screens { news_row, quit_question }

@@ -3,12 +3,18 @@ import extra/term_ui as ui
 import extra/tui { Frame }
 import ./app { App }
 import ./catalog { GardenNumber }
+import ./controls { Controls }
 import ./garden { Gardener }
 import ./grid { Cell }
 import ./night { Night }
 import ./view
 
-pub type Player { pub app: App, pub terminal_size: (Int, Int) = (80, 24), clock: Duration = 0s }
+pub type Player {
+  pub app: App,
+  pub terminal_size: (Int, Int) = (80, 24),
+  controls: Controls = Controls(),
+  clock: Duration = 0s,
+}
 
 // A fresh run, which shows the menu.
 pub fn Player.new(seed: u32 = 0) -> Player { Player { app: App(seed) } }
@@ -39,7 +45,10 @@ fn Player.send(edit self, keys: Str) -> Reply {
   @clock += 1s
   session.advance(@clock)
   session.send_keys(keys)
-  frame = session.render((edit provider) => with ui.View = edit provider { view.show(edit @app) })
+  frame = session.render((edit provider) => with ui.View = edit provider {
+    view.show(edit @app, edit @controls)
+  })
+
   Reply { frame, has_quit: session.has_quit() }
 }
 

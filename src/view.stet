@@ -1,12 +1,12 @@
-// What the screen shows, and what each key does.
+// What each screen shows. src/controls.stet says what the keys do.
 import extra/term_ui as ui
-import extra/tui { Key, Run, Style }
+import extra/tui { Run, Style }
 import ./answer { Answer }
-import ./app { App, Escape, MenuRow }
+import ./app { App, MenuRow }
 import ./attempt { Attempt, News }
+import ./controls { Controls }
 import ./gait { Gait }
 import ./garden { Figure }
-import ./controls { action_for }
 import ./night { Effect, Night }
 import ./nursery { last_number }
 import ./picture
@@ -24,43 +24,20 @@ const sidebar_columns = 22
 
 const garden_refusal = "There's no such garden."
 
-// This runs again after every key, so change the state only inside a handler.
-pub fn show(edit app: App) {
+// This runs several times for each key, so leave any change of state to `controls`.
+pub fn show(edit app: App, edit controls: Controls) {
   ui.column(height: :fill, style: night_sky, () => ui.with_size((columns, rows) => {
     // A map that was cut off could hide some of the shading.
-    if columns < min_columns or rows < min_rows {
-      ui.text("Please enlarge the terminal to {min_columns} by {min_rows}, or press q to quit.")
-      if ui.is_pressed(:char('q')) { ui.quit() }
-    } else {
-      alt_keys(edit app)
-      match app.screen {
-        :menu(selected) => menu_screen(edit app, selected)
-        :garden_question(typed) => question_screen(edit app, typed)
-        :garden | :quit_question => garden_screen(edit app)
-      }
+    is_too_small = columns < min_columns or rows < min_rows
+    controls.listen(edit app, is_too_small)
+    match app.screen {
+      _ if is_too_small =>
+        ui.text("Please enlarge the terminal to {min_columns} by {min_rows}, or press q to quit.")
+      :menu(selected) => menu_screen(edit app, selected)
+      :garden_question(typed) => question_screen(app, typed)
+      :garden | :quit_question => garden_screen(app)
     }
   }))
-}
-
-// Takes each key that's held with Alt, before any screen can act on it.
-fn alt_keys(edit app: App) {
-  ui.intercept_keys(event => {
-    previous = app.last_escape.take()
-    :key(key, mods) = event else return false
-    if previous is some(escape) and escape.time == ui.elapsed() {
-      // Alt-Esc arrives as two plain keys at the same instant, so the second takes back the first.
-      app.screen = escape.screen
-    } else if not mods.has_alt {
-      if key is :escape {
-        app.last_escape = Escape { time: ui.elapsed(), screen: app.screen }
-      }
-
-      return false
-    }
-
-    if app.screen is :quit_question { app.screen = :garden }
-    true
-  })
 }
 
 const rules: List<Text> = [
@@ -87,12 +64,12 @@ fn menu_screen(edit app: App, selected: MenuRow) {
 
   ui.spacer()
   ui.label("↑↓ choose  enter play  q quit", style: muted, align: :center)
-  if ui.is_pressed(:char('q')) { ui.quit() }
 }
 
 const menu_rows: List<MenuRow> =
   List.filled_by(tour.last_number, at => MenuRow.garden(at + 1)) + [:more_gardens]
 
+// The list moves its own selection, which is the one change that isn't made by `controls`.
 fn garden_list(edit app: App, selected: MenuRow) {
   position = menu_rows.find(selected) else panic("the menu has no such row")
   chosen = ui.list("gardens", menu_rows.size, position, height: :fixed(menu_rows.size), at => {
@@ -100,7 +77,6 @@ fn garden_list(edit app: App, selected: MenuRow) {
   })
 
   app.screen = :menu(menu_rows[chosen])
-  if ui.is_pressed(:enter) { app.choose_row(menu_rows[chosen]) }
 }
 
 fn describe_row(app: App, row: MenuRow) -> Text {
@@ -128,7 +104,7 @@ table gait_rule(gait: Gait) -> Str {
   :glide => "one cell, diagonally"
 }
 
-fn question_screen(edit app: App, typed: Answer) {
+fn question_screen(app: App, typed: Answer) {
   ui.spacer()
   ui.label(
     "Which garden (1 to {last_number})? {typed.digits.pad_end(answer.max_digits, '_')}",
@@ -140,7 +116,6 @@ fn question_screen(edit app: App, typed: Answer) {
   ui.label(refusal, style: bad_news, align: :center)
   ui.spacer()
   ui.label("0-9 type  backspace erase  enter play  esc menu  q quit", style: muted, align: :center)
-  question_keys(edit app)
 }
 
 fn describe_empty_answer(app: App) -> Text {
@@ -150,25 +125,7 @@ fn describe_empty_answer(app: App) -> Text {
   }
 }
 
-fn question_keys(edit app: App) {
-  ui.intercept_keys(event => {
-    :garden_question(typed) = edit app.screen else return false
-    match event {
-      :key(:char('q'), :plain) => ui.quit()
-      :key(:char(letter), :plain) => typed.add(letter)
-      :paste(text) => for letter in text.chars { typed.add(letter) }
-      // Some terminals send Ctrl-H for Backspace.
-      :key(:backspace, _) | :key(:char('h'), :ctrl) => typed.backspace()
-      :key(:enter, :plain) => app.submit(typed)
-      :key(:escape, :plain) => app.screen = :menu(:more_gardens)
-      else => return false
-    }
-
-    true
-  })
-}
-
-fn garden_screen(edit app: App) {
+fn garden_screen(app: App) {
   ui.label("{app.current.number}. {app.current.level.title}", style: strong, align: :center)
   ui.label(app.current.level.advice, style: muted, align: :center)
   ui.spacer()
@@ -180,37 +137,6 @@ fn garden_screen(edit app: App) {
     style: muted,
     align: :center,
   )
-
-  if app.screen is :quit_question { quit_keys(edit app) } else { play_keys(edit app) }
-}
-
-fn quit_keys(edit app: App) {
-  ui.intercept_keys(event => {
-    match event {
-      :key(:char('c'), :ctrl) => return false  // It goes on to interrupt the program.
-      :key(:char('y'), :plain) => ui.quit()
-      else => app.screen = :garden
-    }
-
-    true
-  })
-}
-
-fn play_keys(edit app: App) {
-  ui.intercept_keys(event => {
-    :key(key, :plain) = event else return false
-    app.act(action_for(key) else return false)
-    true
-  })
-
-  if ui.is_pressed(:char('u')) { app.undo() }
-  if ui.is_pressed(:char('r')) { app.restart() }
-  if ui.is_pressed(:char('g')) { app.ask_guide() }
-  if ui.is_pressed(:char('n')) { app.leaf(:next) }
-  if ui.is_pressed(:char('p')) { app.leaf(:previous) }
-  if ui.is_pressed(:char('q')) { app.screen = :quit_question }
-  if ui.is_pressed(:escape) or ui.is_pressed(:char('?')) { app.show_menu() }
-  if app.current.is_won() and ui.is_pressed(:enter) { app.go_on() }
 }
 
 fn map_and_sidebar(night: Night, par: Size) {
