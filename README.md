@@ -44,9 +44,10 @@ pedestals, at the same moment, by dawn. A win without the guide's help earns tha
 which the menu shows as ✓.
 
 After each of your moves, each statue that you can't see takes one stride toward you, by a shortest
-route. Each has its own gait. Lions and cubs step straight, bishops step diagonally, and dancers
-leap like knights in chess. When two routes *tie* for shortest, you can't tell which one a statue
-took, so the map shades every cell where it could be.
+route. They move in the order lion, cub, dancer, bishop, and each has its own gait. Lions and cubs
+step straight, dancers leap like knights in chess, and bishops step diagonally. When two routes
+*tie* for shortest, you can't tell which one a statue took, so the map shades every cell where it
+could be. When the night ends, the map shows where they really are.
 
 You see what's ahead of you, if your lantern or a lamp lights it and no hedge hides it. A pool also
 shows what's behind you or round a corner. A statue never moves out of, into or over a cell that you
@@ -183,8 +184,8 @@ Several of the tests compare the game with a slow, plain version of the rules in
 
 - The cells that you see, by lantern, lamp and pool, agree with a plain ray caster, in random
   gardens and in those of the tour.
-- A garden is laid out as its plan says, each statue has the right gait, and the compass points the
-  right way. The statues move in the order lion, cub, dancer, bishop.
+- A garden is laid out as its plan says, each statue has the right gait and the right place in the
+  order, and the compass points the right way.
 - A garden's number leads to the right map, when you open it, restart it or leaf to it.
 - Each key does what this page says, and your answer at "Which garden" is read rightly.
 - The drawn map shades just the unseen cells where a statue could be, and the screen shows all of
