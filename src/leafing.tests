@@ -1,4 +1,4 @@
-// What n and p do. src/undo.tests has getting a night back afterward.
+// What n and p do. Getting a night back afterward is tested in src/undo.tests.
 import ./app { MenuRow }
 import ./player { Player, screen_after }
 import ./samples { down, escape, more_gardens, paste, thirty_waits, win_garden_1 }

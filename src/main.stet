@@ -16,6 +16,7 @@ data Options is cli.Cli {}
 // How long the program has to finish after a signal such as SIGTERM.
 const time_to_stop = 5s
 
+// All that lasts from one key to the next.
 data State { app: App, controls: Controls = Controls() }
 
 // Takes over the terminal, runs the view until it ends, and then puts the terminal back.

@@ -1,4 +1,4 @@
-// What u brings back, from the keyboard. src/app.tests has how the ties then fall.
+// What u brings back, from the keyboard. How the ties then fall is tested in src/app.tests.
 import ./night { Night }
 import ./player { Player, known_of, screen_after }
 import ./samples { down, end, home, more_gardens, thirty_waits, up, win_garden_1 }
